@@ -1,0 +1,3 @@
+# snap_blocks
+
+Runs the dragging of interlocking command and value blocks, for visual programming editors.
