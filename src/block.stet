@@ -1,0 +1,70 @@
+// Trees of blocks. A block owns the blocks inside it, and a list owns the blocks of a stack. There
+// are no links, so a cycle can't be written down.
+
+import ./problem { Problem }
+import ./shape { Form, Part, Shape }
+
+// The caller chooses ids, so they can match the ones in its own documents.
+pub type BlockId = Int
+
+// contents[i] is what's in part i of the shape: the value in a socket, or the commands in a mouth.
+pub type Block {
+  pub readonly id: BlockId,
+  pub readonly shape: Frozen<Shape>,
+  pub readonly contents: List<List<Block>>,
+}
+  claim @contents.size == @shape.parts.size
+  claim every i in 0..@contents.size { may_hold(@shape.parts[i], @contents[i]) }
+
+Block is Equal
+
+// What may be in each kind of part. It's written out here, and shares no code with Part.admits.
+spec fn may_hold(part: Part, blocks: [Block]) -> Bool {
+  if blocks.size == 0 { return true }
+
+  match part {
+    :socket(accepts) => blocks.size == 1
+      and blocks[0].shape.form is :value(name)
+      and match accepts {
+        :any_type => true
+        :one_of(types) => types.has(name)
+      }
+    :mouth => blocks[0].shape.form is :command | :cap and is_chain(blocks)
+    :label(_, _) | :line_break => false
+  }
+}
+
+// Each block interlocks with the one above it.
+pub spec fn is_chain(blocks: [Block]) -> Bool {
+  every i in 1..blocks.size {
+    blocks[i - 1].shape.form is :hat | :command and blocks[i].shape.form is :command | :cap
+  }
+}
+
+// Returns a block whose sockets and mouths are empty.
+pub fn Block.new(id: BlockId, take shape: Shape) -> Block {
+  contents = List.filled(shape.parts.size, List<Block>())
+  Block { id, shape: Frozen.of(shape), contents }
+}
+
+// Returns this block with `blocks` in the socket or mouth at position `part` of its shape.
+pub fn Block.holding(take self, part: Int, take blocks: List<Block>) -> Block fails Problem {
+  if not 0 <= part < @contents.size { fail :no_such_part(@id, part) }
+  if not @contents[part].is_empty() { fail :occupied(@id, part) }
+  if blocks.first() is some(first) and not @shape.parts[part].admits(first.shape.form) {
+    fail :does_not_fit(first.id)
+  }
+
+  check_chain(blocks)
+  @contents[part] = blocks
+  self
+}
+
+pub fn check_chain(blocks: [Block]) fails Problem {
+  claim succeeds == is_chain(blocks)
+
+  for i in 1..blocks.size {
+    interlocks = blocks[i - 1].shape.form.joins_below() and blocks[i].shape.form.joins_above()
+    if not interlocks { fail :does_not_fit(blocks[i].id) }
+  }
+}

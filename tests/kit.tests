@@ -1,0 +1,51 @@
+// The blocks that the tests play with.
+
+import snap_blocks { Block, BlockId, Extent, Form, Part, Shape }
+
+pub fn label(width: u8) -> Part { :label("", Extent { width, height: 16 }) }
+
+pub fn socket(type_name: Str) -> Part { :socket(:one_of([type_name])) }
+
+pub fn make(id: BlockId, take form: Form, take parts: List<Part>) -> Block {
+  Block(id, Shape { name: "", form, parts })
+}
+
+pub fn start(id: BlockId) -> Block { make(id, :hat, [label(80)]) }
+
+pub fn step(id: BlockId) -> Block { make(id, :command, [label(60)]) }
+
+pub fn stop(id: BlockId) -> Block { make(id, :cap, [label(40)]) }
+
+pub fn move(id: BlockId) -> Block { make(id, :command, [label(40), socket("number")]) }
+
+pub fn say(id: BlockId) -> Block { make(id, :command, [label(40), :socket(:any_type)]) }
+
+pub fn repeat(id: BlockId) -> Block { make(id, :command, [label(60), :mouth]) }
+
+pub fn forever(id: BlockId) -> Block { make(id, :cap, [label(60), :mouth]) }
+
+pub fn if_else(id: BlockId) -> Block {
+  make(id, :command, [label(20), socket("boolean"), :mouth, label(40), :mouth])
+}
+
+pub fn number(id: BlockId) -> Block { make(id, :value("number"), [label(20)]) }
+
+pub fn truth(id: BlockId) -> Block { make(id, :value("boolean"), [label(30)]) }
+
+pub fn plus(id: BlockId) -> Block {
+  make(id, :value("number"), [socket("number"), label(10), socket("number")])
+}
+
+// Writes a stack as its ids, with each block's sockets and mouths in brackets: "1 2(3|) 4".
+pub fn outline(blocks: [Block]) -> Text {
+  blocks
+    .map(block => {
+      var inputs = List<Text>()
+      for i, part in block.shape.parts {
+        if part is :socket(_) | :mouth { inputs.push(outline(block.contents[i])) }
+      }
+
+      if inputs.is_empty() { "{block.id}" } else { "{block.id}({inputs.join("|")})" }
+    })
+    .join(" ")
+}
