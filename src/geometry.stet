@@ -6,3 +6,29 @@
 pub type Length = Int where 0 <= it <= 1_000_000
 
 pub data Extent { width: Length, height: Length }
+
+pub data Point { x: Int, y: Int }
+
+pub data Rect { x: Int, y: Int, width: Int, height: Int }
+
+pub fn Point.plus(self, other: Point) -> Point { Point { x: @x + other.x, y: @y + other.y } }
+
+pub fn Rect.corner(self) -> Point { Point { x: @x, y: @y } }
+
+pub fn Rect.right(self) -> Int { @x + @width }
+
+pub fn Rect.bottom(self) -> Int { @y + @height }
+
+pub fn Rect.moved_by(self, offset: Point) -> Rect {
+  Rect { ..self, x: @x + offset.x, y: @y + offset.y }
+}
+
+// The right and bottom edges are outside the rectangle.
+pub fn Rect.has(self, point: Point) -> Bool {
+  @x <= point.x < @right() and @y <= point.y < @bottom()
+}
+
+// Rectangles that only touch don't overlap.
+pub fn Rect.overlaps(self, other: Rect) -> Bool {
+  @x < other.right() and other.x < @right() and @y < other.bottom() and other.y < @bottom()
+}

@@ -1,0 +1,108 @@
+// Works out where every block of a stack is.
+
+import ./block { Block, BlockId }
+import ./geometry { Point, Rect }
+import ./outline { Style, arrange }
+import ./shape { Part, Shape }
+
+pub data Placed {
+  id: BlockId,
+  shape: Frozen<Shape>,
+
+  // Surrounds the block and everything inside it.
+  bounds: Rect,
+
+  // The strips that the block itself is made of: its rows and arms, then a spine for each mouth.
+  body: List<Rect>,
+
+  // Where each of the shape's parts is.
+  parts: List<Rect>,
+}
+
+// A part of the block at this position in the output.
+data Holder { block: Size, part: Size }
+
+// Lists the blocks of a stack whose top left corner is `at`, each before the ones inside it.
+pub fn lay_out(blocks: [Block], at: Point, style: Style) -> List<Placed> {
+  // A part's position depends on the sizes of its neighbors, so each block is first placed relative
+  // to the part that holds it. One more pass then moves it, however deeply it's nested.
+  var placed = List<Placed>(), holders = List<Holder?>()
+  _ = measure(blocks, none, style, edit placed, edit holders)
+
+  for i, holder in holders {
+    origin = if holder is some(found) { placed[found.block].parts[found.part].corner() } else { at }
+    placed[i].move_by(origin)
+  }
+
+  placed
+}
+
+fn Placed.move_by(edit self, offset: Point) {
+  @bounds = @bounds.moved_by(offset)
+  for edit strip in @body { strip = strip.moved_by(offset) }
+  for edit part in @parts { part = part.moved_by(offset) }
+}
+
+// Adds the blocks to the output as if their stack began at (0, 0), and returns its bounds.
+fn measure(
+  blocks: [Block],
+  holder: Holder?,
+  style: Style,
+  edit placed: List<Placed>,
+  edit holders: List<Holder?>,
+) -> Rect {
+  var width = 0, height = 0
+  for block in blocks {
+    position = placed.size
+    placed.push(Placed {
+      id: block.id,
+      shape: block.shape,
+      bounds: sized(0, 0),
+      body: [],
+      parts: [],
+    })
+
+    holders.push(holder)
+
+    var parts = List<Rect>()
+    for part, inside in block.contents {
+      parts.push(
+        if inside.is_empty() {
+          size_when_empty(block.shape.parts[part], style)
+        } else {
+          measure(inside, Holder { block: position, part }, style, edit placed, edit holders)
+        }
+      )
+    }
+
+    row_height = if block.shape.form is :value(_) {
+      style.value_height
+    } else {
+      style.command_height
+    }
+
+    outline = arrange(block.shape.parts, parts, row_height, style)
+
+    edit entry = placed[position]
+    entry.bounds = outline.bounds
+    entry.body = outline.body
+    entry.parts = outline.parts
+    entry.move_by(Point { x: 0, y: height })
+
+    width = max(width, entry.bounds.width)
+    height += entry.bounds.height
+  }
+
+  sized(width, height)
+}
+
+fn size_when_empty(part: Part, style: Style) -> Rect {
+  match part {
+    :label(_, extent) => sized(extent.width, extent.height)
+    :socket(_) => sized(style.min_width, style.value_height)
+    :mouth => sized(style.min_width, style.empty_mouth_height)
+    :line_break => sized(0, 0)
+  }
+}
+
+fn sized(width: Int, height: Int) -> Rect { Rect { x: 0, y: 0, width, height } }
