@@ -5,9 +5,13 @@ pub module
 import ./src/block
 import ./src/geometry
 import ./src/layout
+import ./src/options
 import ./src/outline
 import ./src/problem
+import ./src/scene
 import ./src/shape
+import ./src/stack
+import ./src/workspace
 
 pub type Length = geometry.Length
 pub type Extent = geometry.Extent
@@ -21,8 +25,13 @@ pub type Accepts = shape.Accepts
 
 pub type Block = block.Block
 pub type BlockId = block.BlockId
+pub type Stack = stack.Stack
 
+pub type Workspace = workspace.Workspace
+pub type Options = options.Options
 pub type Style = outline.Style
+
+pub type Scene = scene.Scene
 pub type Placed = layout.Placed
 
 pub type Problem = problem.Problem

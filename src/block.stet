@@ -68,3 +68,51 @@ pub fn check_chain(blocks: [Block]) fails Problem {
     if not interlocks { fail :does_not_fit(blocks[i].id) }
   }
 }
+
+// Leads from a list of blocks into one part of one of them.
+pub data Step { block: Size, part: Size }
+
+// A position in the list of blocks that `path` leads to.
+pub data Site { path: List<Step>, index: Size }
+
+pub fn find(blocks: [Block], id: BlockId) -> Site? {
+  var path = List<Step>()
+  index = try search(blocks, id, edit path)
+  path.reverse()
+  Site { path, index }
+}
+
+// Returns the block's index in its own list, and adds the steps to that list, innermost first.
+fn search(blocks: [Block], id: BlockId, edit path: List<Step>) -> Size? {
+  for index, block in blocks {
+    if block.id == id { return index }
+
+    for part, inside in block.contents {
+      found = search(inside, id, edit path) else continue
+      path.push(Step { block: index, part })
+      return found
+    }
+  }
+
+  none
+}
+
+// Lists the ids of these blocks and of all those inside them.
+pub fn ids_of(blocks: [Block]) -> List<BlockId> {
+  var ids = List<BlockId>()
+  collect_ids(blocks, edit ids)
+  ids
+}
+
+fn collect_ids(blocks: [Block], edit ids: List<BlockId>) {
+  for block in blocks {
+    ids.push(block.id)
+    for inside in block.contents { collect_ids(inside, edit ids) }
+  }
+}
+
+// Removes and returns the blocks from `index` on, in the list that `path` leads to.
+pub fn cut(edit blocks: List<Block>, path: [Step], index: Size) -> List<Block> {
+  [step, ..] = path else return blocks.split_off(index)
+  cut(edit blocks[step.block].contents[step.part], path[1..], index)
+}

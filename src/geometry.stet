@@ -4,6 +4,7 @@
 // Lengths and positions that come from the caller are limited, so that adding up a layout can't
 // overflow.
 pub type Length = Int where 0 <= it <= 1_000_000
+pub const max_coordinate = 1_000_000_000
 
 pub data Extent { width: Length, height: Length }
 

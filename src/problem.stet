@@ -1,15 +1,27 @@
 // Why a call was refused. A call that fails changes nothing.
 
 import ./block { BlockId }
+import ./geometry { Point, max_coordinate }
 
-pub type Problem = no_such_part(BlockId, Int) | occupied(BlockId, Int) | does_not_fit(BlockId)
+pub type Problem =
+  | no_such_block(BlockId)
+  | no_such_part(BlockId, Int)
+  | occupied(BlockId, Int)
+  | does_not_fit(BlockId)
+  | duplicate_id(BlockId)
+  | empty_stack
+  | out_of_range(Point)
 
 Problem is Shown {
   fn text(self) -> Text {
     match self {
+      :no_such_block(id) => "there's no block {id}"
       :no_such_part(id, part) => "block {id} has no part {part}"
       :occupied(id, part) => "part {part} of block {id} is already filled"
       :does_not_fit(id) => "block {id} doesn't fit there"
+      :duplicate_id(id) => "two blocks would have the id {id}"
+      :empty_stack => "a stack needs at least one block"
+      :out_of_range(point) => "({point.x}, {point.y}) has a coordinate beyond ±{max_coordinate}"
     }
   }
 }

@@ -1,6 +1,6 @@
 // The blocks that the tests play with.
 
-import snap_blocks { Block, BlockId, Extent, Form, Part, Shape }
+import snap_blocks { Block, BlockId, Extent, Form, Part, Point, Shape, Workspace }
 
 pub fn label(width: u8) -> Part { :label("", Extent { width, height: 16 }) }
 
@@ -48,4 +48,16 @@ pub fn outline(blocks: [Block]) -> Text {
       if inputs.is_empty() { "{block.id}" } else { "{block.id}({inputs.join("|")})" }
     })
     .join(" ")
+}
+
+// Outlines every stack, from back to front.
+pub fn outlines(space: Workspace) -> List<Text> { space.stacks.map(stack => outline(stack.blocks)) }
+
+pub fn at(x: Int, y: Int) -> Point { Point { x, y } }
+
+// Returns a workspace whose stacks are 1,000 units apart along the x axis, starting at the origin.
+pub fn workspace_of(stacks: [List<Block>]) -> Workspace {
+  var space = Workspace()
+  for i, blocks in stacks { space.add(blocks, at(1000 * i, 0)) }
+  space
 }

@@ -1,0 +1,36 @@
+// The stacks that lie on the workspace. A list of them runs from back to front.
+
+import ./block { Block, BlockId, Site, cut, find, is_chain }
+import ./geometry { Point }
+import ./problem { Problem }
+
+// Blocks that aren't inside any other. A loose value is a stack of one.
+pub type Stack { pub readonly at: Point, pub readonly blocks: List<Block> }
+  claim not @blocks.is_empty() and is_chain(@blocks)
+
+Stack is Equal
+
+pub fn Stack.new(at: Point, take blocks: List<Block>) -> Stack {
+  proved require not blocks.is_empty() and is_chain(blocks)
+
+  Stack { at, blocks }
+}
+
+pub data Location { stack: Size, site: Site }
+
+pub fn locate(stacks: [Stack], id: BlockId) -> Location fails Problem {
+  for index, stack in stacks {
+    if find(stack.blocks, id) is some(site) { return Location { stack: index, site } }
+  }
+
+  fail :no_such_block(id)
+}
+
+// Removes and returns a block with everything inside and below it.
+pub fn lift(edit stacks: List<Stack>, from: Location) -> List<Block> {
+  Stack { at, blocks } = take stacks.remove(from.stack)
+  var rest = blocks
+  lifted = cut(edit rest, from.site.path, from.site.index)
+  if not rest.is_empty() { stacks.insert(from.stack, Stack(at, rest)) }
+  lifted
+}

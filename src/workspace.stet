@@ -1,0 +1,55 @@
+// The stacks of an editor, and the calls that change them.
+
+import ./block { Block, BlockId, check_chain, ids_of }
+import ./geometry { Point, max_coordinate }
+import ./options { Options }
+import ./problem { Problem }
+import ./scene { Scene, lay_out_stacks }
+import ./stack { Stack, lift, locate }
+
+pub type Workspace {
+  pub readonly options: Options,
+
+  // The block trees, from back to front.
+  pub readonly stacks: List<Stack>,
+
+  // The id of every block in the stacks.
+  ids: Set<BlockId>,
+}
+
+pub fn Workspace.new(options: Options = Options {}) -> Workspace {
+  Workspace { options, stacks: [], ids: Set() }
+}
+
+// Sets down a new stack in front of the others, with its top left corner at `at`. It doesn't snap.
+pub fn Workspace.add(edit self, take blocks: List<Block>, at: Point) fails Problem {
+  check_range(at)
+  if blocks.is_empty() { fail :empty_stack }
+  check_chain(blocks)
+
+  var new_ids = Set<BlockId>()
+  for id in ids_of(blocks) {
+    if @ids.has(id) or new_ids.has(id) { fail :duplicate_id(id) }
+    new_ids.add(id)
+  }
+
+  @ids.add_all(new_ids)
+  @stacks.push(Stack(at, blocks))
+}
+
+// Removes and returns a block with everything inside and below it.
+pub fn Workspace.remove(edit self, id: BlockId) -> List<Block> fails Problem {
+  location = locate(@stacks, id)
+  removed = lift(edit @stacks, location)
+  for gone in ids_of(removed) { @ids.swap_remove(gone) }
+  removed
+}
+
+// Returns every block's rectangles.
+pub fn Workspace.scene(self) -> Scene { Scene { blocks: lay_out_stacks(@stacks, @options.style) } }
+
+fn check_range(point: Point) fails Problem {
+  is_in_range =
+    -max_coordinate <= point.x <= max_coordinate and -max_coordinate <= point.y <= max_coordinate
+  if not is_in_range { fail :out_of_range(point) }
+}

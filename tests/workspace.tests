@@ -1,0 +1,44 @@
+import snap_blocks { Problem }
+import ./kit { at, move, number, outline, outlines, repeat, start, step, stop, workspace_of }
+
+test "a stack that's refused adds nothing" {
+  var space = workspace_of([[start(1), move(2).holding(1, [number(3)])]])
+  expect space.add([], at(0, 0)) fails :empty_stack
+  expect space.add([stop(4), step(5)], at(0, 0)) fails :does_not_fit(5)
+  expect space.add([step(4), step(3)], at(0, 0)) fails :duplicate_id(3)
+  expect space.add([repeat(4).holding(1, [step(4)])], at(0, 0)) fails :duplicate_id(4)
+
+  far = each(at(1_000_000_001, 0), at(0, Int.min_value()))
+  expect space.add([step(4)], far) fails :out_of_range(_)
+
+  space.add([step(4), step(5)], at(1_000_000_000, -1_000_000_000))
+  expect outlines(space) == ["1 2(3)", "4 5"]
+}
+
+test "a block is removed with everything inside and below it, and can be added again" {
+  inside = [step(3), move(4).holding(1, [number(5)]), step(6)]
+  var space = workspace_of([[start(1), repeat(2).holding(1, inside), step(7)], [step(8)]])
+
+  removed = space.remove(4)
+  expect outline(removed) == "4(5) 6" and outlines(space) == ["1 2(3) 7", "8"]
+  expect space.remove(5) fails :no_such_block(5)
+
+  space.add(removed, at(0, 0))
+  expect outline(space.remove(1)) == "1 2(3) 7" and outlines(space) == ["8", "4(5) 6"]
+}
+
+test "the block at a point is the frontmost and innermost" {
+  var space = workspace_of([[move(1).holding(1, [number(2)]), repeat(3)]])
+  space.add([step(4)], at(-70, 0))
+
+  scene = space.scene()
+  expect scene.block_at(at(5, 20)) == 4 and scene.block_at(at(6, 20)) == 1
+  expect scene.block_at(at(60, 20)) == 2
+  expect scene.block_at(at(5, 90)) == 3 and scene.block_at(at(20, 90)) is none
+  expect scene.block(3)?.bounds.y == 40 and scene.block(9) is none
+}
+
+test "a problem says what went wrong" {
+  expect "{Problem.no_such_block(9)}" == "there's no block 9"
+  expect "{Problem.occupied(9, 1)}" == "part 1 of block 9 is already filled"
+}
