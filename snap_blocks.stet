@@ -33,5 +33,6 @@ pub type Style = outline.Style
 
 pub type Scene = scene.Scene
 pub type Placed = layout.Placed
+pub type Role = layout.Role
 
 pub type Problem = problem.Problem

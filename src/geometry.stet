@@ -14,6 +14,8 @@ pub data Rect { x: Int, y: Int, width: Int, height: Int }
 
 pub fn Point.plus(self, other: Point) -> Point { Point { x: @x + other.x, y: @y + other.y } }
 
+pub fn Point.minus(self, other: Point) -> Point { Point { x: @x - other.x, y: @y - other.y } }
+
 pub fn Rect.corner(self) -> Point { Point { x: @x, y: @y } }
 
 pub fn Rect.right(self) -> Int { @x + @width }

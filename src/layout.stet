@@ -5,9 +5,14 @@ import ./geometry { Point, Rect }
 import ./outline { Style, arrange }
 import ./shape { Part, Shape }
 
+pub type Role =
+  | resting
+  | held  // It's following the pointer.
+
 pub data Placed {
   id: BlockId,
   shape: Frozen<Shape>,
+  role: Role = :resting,
 
   // Surrounds the block and everything inside it.
   bounds: Rect,

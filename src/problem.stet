@@ -11,6 +11,8 @@ pub type Problem =
   | duplicate_id(BlockId)
   | empty_stack
   | out_of_range(Point)
+  | drag_in_progress
+  | no_drag
 
 Problem is Shown {
   fn text(self) -> Text {
@@ -22,6 +24,8 @@ Problem is Shown {
       :duplicate_id(id) => "two blocks would have the id {id}"
       :empty_stack => "a stack needs at least one block"
       :out_of_range(point) => "({point.x}, {point.y}) has a coordinate beyond ±{max_coordinate}"
+      :drag_in_progress => "a drag is in progress, and has to be dropped or canceled first"
+      :no_drag => "nothing is being dragged"
     }
   }
 }

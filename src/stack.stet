@@ -2,6 +2,8 @@
 
 import ./block { Block, BlockId, Site, cut, find, is_chain }
 import ./geometry { Point }
+import ./layout { lay_out }
+import ./outline { Style }
 import ./problem { Problem }
 
 // Blocks that aren't inside any other. A loose value is a stack of one.
@@ -33,4 +35,11 @@ pub fn lift(edit stacks: List<Stack>, from: Location) -> List<Block> {
   lifted = cut(edit rest, from.site.path, from.site.index)
   if not rest.is_empty() { stacks.insert(from.stack, Stack(at, rest)) }
   lifted
+}
+
+// Returns the top left corner of a block that's in this stack.
+pub fn Stack.corner_of(self, id: BlockId, style: Style) -> Point {
+  placed = lay_out(@blocks, @at, style)
+  block = placed.first_where(each => each.id == id) else panic("the block is in this stack")
+  block.bounds.corner()
 }

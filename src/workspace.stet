@@ -1,6 +1,7 @@
 // The stacks of an editor, and the calls that change them.
 
 import ./block { Block, BlockId, check_chain, ids_of }
+import ./drag { Drag }
 import ./geometry { Point, max_coordinate }
 import ./options { Options }
 import ./problem { Problem }
@@ -10,19 +11,23 @@ import ./stack { Stack, lift, locate }
 pub type Workspace {
   pub readonly options: Options,
 
-  // The block trees, from back to front.
+  // The block trees, from back to front. A drag doesn't change them until it's dropped, so they're
+  // always complete, and safe to save.
   pub readonly stacks: List<Stack>,
 
   // The id of every block in the stacks.
   ids: Set<BlockId>,
+
+  drag: Drag?,
 }
 
 pub fn Workspace.new(options: Options = Options {}) -> Workspace {
-  Workspace { options, stacks: [], ids: Set() }
+  Workspace { options, stacks: [], ids: Set(), drag: none }
 }
 
 // Sets down a new stack in front of the others, with its top left corner at `at`. It doesn't snap.
 pub fn Workspace.add(edit self, take blocks: List<Block>, at: Point) fails Problem {
+  @check_idle()
   check_range(at)
   if blocks.is_empty() { fail :empty_stack }
   check_chain(blocks)
@@ -39,14 +44,46 @@ pub fn Workspace.add(edit self, take blocks: List<Block>, at: Point) fails Probl
 
 // Removes and returns a block with everything inside and below it.
 pub fn Workspace.remove(edit self, id: BlockId) -> List<Block> fails Problem {
+  @check_idle()
   location = locate(@stacks, id)
   removed = lift(edit @stacks, location)
   for gone in ids_of(removed) { @ids.swap_remove(gone) }
   removed
 }
 
+// Lifts a block with everything inside and below it. They keep their distance from the pointer.
+pub fn Workspace.start_drag(edit self, id: BlockId, pointer: Point) fails Problem {
+  @check_idle()
+  check_range(pointer)
+  @drag = Drag(@stacks, id, pointer, @options)
+}
+
+pub fn Workspace.drag_to(edit self, pointer: Point) fails Problem {
+  check_range(pointer)
+  edit drag = @drag else fail :no_drag
+  drag.move_to(pointer)
+}
+
+// Lets go of the held blocks.
+pub fn Workspace.drop(edit self) fails Problem {
+  drag = @drag.take() else fail :no_drag
+  @stacks = drag.outcome()
+}
+
+// Puts the held blocks back, if there are any.
+pub fn Workspace.cancel_drag(edit self) { @drag = none }
+
+pub fn Workspace.is_dragging(self) -> Bool { @drag is not none }
+
 // Returns every block's rectangles.
-pub fn Workspace.scene(self) -> Scene { Scene { blocks: lay_out_stacks(@stacks, @options.style) } }
+pub fn Workspace.scene(self) -> Scene {
+  if @drag is some(drag) { return drag.scene(@options) }
+  Scene { blocks: lay_out_stacks(@stacks, @options.style) }
+}
+
+fn Workspace.check_idle(self) fails Problem {
+  if @is_dragging() { fail :drag_in_progress }
+}
 
 fn check_range(point: Point) fails Problem {
   is_in_range =

@@ -61,3 +61,12 @@ pub fn workspace_of(stacks: [List<Block>]) -> Workspace {
   for i, blocks in stacks { space.add(blocks, at(1000 * i, 0)) }
   space
 }
+
+pub fn corner_of(space: Workspace, id: BlockId) -> Point {
+  scene = space.scene()
+  block = scene.block(id) else panic("there's no block {id}")
+  block.bounds.corner()
+}
+
+// Lifts a block by its top left corner, so that the corner goes wherever the pointer does.
+pub fn grab(edit space: Workspace, id: BlockId) { space.start_drag(id, corner_of(space, id)) }

@@ -1,0 +1,52 @@
+import ./kit { at, corner_of, grab, move, number, outlines, repeat, start, step, workspace_of }
+
+test "a block is lifted with everything below it, and keeps its distance from the pointer" {
+  var space = workspace_of([[start(1), move(2).holding(1, [number(3)]), step(4)], [step(5)]])
+  space.start_drag(2, at(10, 50))
+  space.drag_to(at(310, 210))
+
+  expect space.scene().blocks.map(block => (block.id, block.role))
+    == [(1, :resting), (5, :resting), (2, :held), (3, :held), (4, :held)]
+  expect corner_of(space, 2) == at(300, 200) and corner_of(space, 4) == at(300, 240)
+
+  space.drop()
+  expect outlines(space) == ["1", "5", "2(3) 4"] and space.stacks[2].at == at(300, 200)
+}
+
+test "a mouth closes up when its blocks are lifted, and keeps what's below it" {
+  var space = workspace_of([[repeat(1).holding(1, [step(2), step(3)]), step(4)]])
+  grab(edit space, 2)
+  expect corner_of(space, 4) == at(0, 80)
+
+  space.drag_to(at(500, 0))
+  space.drop()
+  expect outlines(space) == ["1() 4", "2 3"]
+}
+
+test "the trees don't change during a drag, or when it's canceled" {
+  var space = workspace_of([[start(1), step(2)], [step(3)]])
+  before = space
+
+  grab(edit space, each(1, 2))
+  space.drag_to(at(1000, 40))
+  expect space.is_dragging() and space.stacks == before.stacks
+
+  space.cancel_drag()
+  expect not space.is_dragging() and space.stacks == before.stacks
+  expect space.scene() == before.scene()
+}
+
+test "calls that come out of order are refused" {
+  var space = workspace_of([[step(1)], [step(2)]])
+  expect space.drag_to(at(0, 0)) fails :no_drag
+  expect space.drop() fails :no_drag
+  expect space.start_drag(3, at(0, 0)) fails :no_such_block(3)
+  expect space.start_drag(1, at(Int.max_value(), 0)) fails :out_of_range(_)
+
+  grab(edit space, 1)
+  expect space.start_drag(2, at(0, 0)) fails :drag_in_progress
+  expect space.add([step(3)], at(0, 0)) fails :drag_in_progress
+  expect space.remove(2) fails :drag_in_progress
+  expect space.drag_to(at(0, Int.min_value())) fails :out_of_range(_)
+  expect space.is_dragging() and corner_of(space, 1) == at(0, 0)
+}
