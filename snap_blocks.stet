@@ -3,6 +3,7 @@
 pub module
 
 import ./src/block
+import ./src/connection
 import ./src/geometry
 import ./src/layout
 import ./src/options
@@ -30,6 +31,8 @@ pub type Stack = stack.Stack
 pub type Workspace = workspace.Workspace
 pub type Options = options.Options
 pub type Style = outline.Style
+
+pub type Connection = connection.Connection
 
 pub type Scene = scene.Scene
 pub type Placed = layout.Placed

@@ -1,12 +1,15 @@
 // A drag in progress. It works on its own copy of the stacks, so that giving it up undoes nothing.
 
 import ./block { Block, BlockId }
+import ./connection { Connection, connection_at }
 import ./geometry { Point }
 import ./layout { Placed, lay_out }
 import ./options { Options }
 import ./problem { Problem }
 import ./scene { Scene, lay_out_stacks }
+import ./snap { choose }
 import ./stack { Stack, lift, locate }
+import ./target { Target, find_targets }
 
 pub type Drag {
   // The blocks that were lifted, and those that were left.
@@ -16,19 +19,37 @@ pub type Drag {
   // Where the top left corner of the held blocks is, and how far that is from the pointer.
   corner: Point,
   grip: Point,
+
+  // Every connection that the held blocks fit, and the position of the one that's previewed.
+  targets: List<Target>,
+  previewed: Size?,
 }
 
 pub fn Drag.new(stacks: [Stack], id: BlockId, pointer: Point, options: Options) -> Drag
     fails Problem {
   location = locate(stacks, id)
-  corner = stacks[location.stack].corner_of(id, options.style)
+  source = stacks[location.stack]
+  corner = source.corner_of(id, options.style)
+  home = connection_at(source.blocks, location.site.path, location.site.index)
 
   var rest = copy stacks
   held = lift(edit rest, location)
-  Drag { held, rest, corner, grip: corner.minus(pointer) }
+
+  // A socket shrinks when its value is lifted, perhaps by more than the reach. So the way back is
+  // measured from where the block was, and letting go without moving changes no connection.
+  var targets = find_targets(rest, held, options.style)
+  previewed = targets.find_where(target => target.connection == home)
+  if previewed is some(i) { targets[i].point = corner }
+
+  Drag { held, rest, corner, grip: corner.minus(pointer), targets, previewed }
 }
 
-pub fn Drag.move_to(edit self, pointer: Point) { @corner = pointer.plus(@grip) }
+pub fn Drag.move_to(edit self, pointer: Point, options: Options) {
+  @corner = pointer.plus(@grip)
+  @previewed = choose(@targets, @corner, @previewed, options.reach, options.switch_margin)
+}
+
+pub fn Drag.connection(self) -> Connection? { @targets[try @previewed].connection }
 
 // Returns the stacks as they'd be if the held blocks were dropped now.
 pub fn Drag.outcome(self) -> List<Stack> { @rest + [Stack(@corner, @held)] }

@@ -35,3 +35,9 @@ pub fn Rect.has(self, point: Point) -> Bool {
 pub fn Rect.overlaps(self, other: Rect) -> Bool {
   @x < other.right() and other.x < @right() and @y < other.bottom() and other.y < @bottom()
 }
+
+pub fn Rect.union(self, other: Rect) -> Rect {
+  x = min(@x, other.x)
+  y = min(@y, other.y)
+  Rect { x, y, width: max(@right(), other.right()) - x, height: max(@bottom(), other.bottom()) - y }
+}

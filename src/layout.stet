@@ -111,3 +111,12 @@ fn size_when_empty(part: Part, style: Style) -> Rect {
 }
 
 fn sized(width: Int, height: Int) -> Rect { Rect { x: 0, y: 0, width, height } }
+
+// Returns the smallest rectangle that surrounds the blocks.
+pub fn bounds_of(blocks: [Placed]) -> Rect {
+  require not blocks.is_empty()
+
+  var bounds = blocks[0].bounds
+  for block in blocks { bounds = bounds.union(block.bounds) }
+  bounds
+}

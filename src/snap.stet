@@ -1,31 +1,33 @@
-// Chooses which of several points the held blocks snap to.
+// Chooses which target the held blocks snap to.
 
 import ./geometry { Length, Point }
+import ./target { Target }
 
-// Returns the position in `points` of the one to preview, now that the held blocks are at `corner`.
-// `current` is the one that was previewed until now. Of two that are equally near, the later wins.
+// Returns the position in `targets` of the one to preview, now that the held blocks are at
+// `corner`. `current` is the one that was previewed until now. Of two that are equally near, the
+// later wins.
 pub fn choose(
-  points: [Point],
+  targets: [Target],
   corner: Point,
   current: Size?,
   reach: Length,
   margin: Length,
 ) -> Size? {
-  require if current is some(i) { i < points.size }
+  require if current is some(i) { i < targets.size }
 
-  (nearest, nearest_squared) = try find_nearest(points, corner, reach)
+  (nearest, nearest_squared) = try find_nearest(targets, corner, reach)
   kept = current else return nearest
-  kept_squared = squared_distance_within(points[kept], corner, reach) else return nearest
+  kept_squared = squared_distance_within(targets[kept].point, corner, reach) else return nearest
   if is_clearly_closer(nearest_squared, kept_squared, margin) { nearest } else { kept }
 }
 
 // The square of a distance that's within reach. Squares are exact, where distances aren't.
 type Squared = Int where 0 <= it <= 1_000_000_000_000
 
-fn find_nearest(points: [Point], corner: Point, reach: Length) -> (Size, Squared)? {
+fn find_nearest(targets: [Target], corner: Point, reach: Length) -> (Size, Squared)? {
   var nearest: (Size, Squared)? = none
-  for i, point in points {
-    squared = squared_distance_within(point, corner, reach) else continue
+  for i, target in targets {
+    squared = squared_distance_within(target.point, corner, reach) else continue
     if nearest is some((_, least)) and least < squared { continue }
     nearest = (i, squared)
   }

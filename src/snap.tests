@@ -1,25 +1,29 @@
 import /tests/kit { at }
 
-test "the nearest point in reach is chosen, and reach is a circle" {
-  points = [at(0, 0), at(20, 0)]
-  expect choose(points, at(9, 0), none, 10, 4) == 0
-  expect choose(points, at(10, 0), none, 10, 4) == 1
-  expect choose(points, at(-6, 8), none, 10, 4) == 0
-  expect choose(points, at(-7, 8), none, 10, 4) is none
+fn targets_at(points: [Point]) -> List<Target> {
+  points.map(point => Target { connection: :below(0), point })
+}
+
+test "the nearest target in reach is chosen, and reach is a circle" {
+  targets = targets_at([at(0, 0), at(20, 0)])
+  expect choose(targets, at(9, 0), none, 10, 4) == 0
+  expect choose(targets, at(10, 0), none, 10, 4) == 1
+  expect choose(targets, at(-6, 8), none, 10, 4) == 0
+  expect choose(targets, at(-7, 8), none, 10, 4) is none
   expect choose([], at(0, 0), none, 10, 4) is none
 }
 
-test "the current point is kept until another is closer by more than the margin" {
-  points = [at(0, 0), at(20, 0)]
-  expect choose(points, at(12, 0), 0, 30, 4) == 0 and choose(points, at(13, 0), 0, 30, 4) == 1
-  expect choose(points, at(8, 0), 1, 30, 4) == 1 and choose(points, at(7, 0), 1, 30, 4) == 0
-  expect choose(points, at(10, 0), 0, 30, 0) == 0
+test "the current target is kept until another is closer by more than the margin" {
+  targets = targets_at([at(0, 0), at(20, 0)])
+  expect choose(targets, at(12, 0), 0, 30, 4) == 0 and choose(targets, at(13, 0), 0, 30, 4) == 1
+  expect choose(targets, at(8, 0), 1, 30, 4) == 1 and choose(targets, at(7, 0), 1, 30, 4) == 0
+  expect choose(targets, at(10, 0), 0, 30, 0) == 0
 }
 
-test "the current point is given up when it goes out of reach" {
-  points = [at(0, 0), at(20, 0)]
-  expect choose(points, at(11, 0), 0, 10, 100) == 1
-  expect choose(points, at(-11, 0), 0, 10, 100) is none
+test "the current target is given up when it goes out of reach" {
+  targets = targets_at([at(0, 0), at(20, 0)])
+  expect choose(targets, at(11, 0), 0, 10, 100) == 1
+  expect choose(targets, at(-11, 0), 0, 10, 100) is none
 }
 
 test "the margin is a distance, in any direction" {
@@ -31,7 +35,7 @@ test "the margin is a distance, in any direction" {
 }
 
 test "the largest distances don't overflow" {
-  points = [at(-1_000_000, 0), at(0, 1), at(4_000_000_000, -4_000_000_000)]
-  expect choose(points, at(0, 0), 0, 1_000_000, 999_998) == 1
-  expect choose(points, at(0, 0), 0, 1_000_000, 999_999) == 0
+  targets = targets_at([at(-1_000_000, 0), at(0, 1), at(4_000_000_000, -4_000_000_000)])
+  expect choose(targets, at(0, 0), 0, 1_000_000, 999_998) == 1
+  expect choose(targets, at(0, 0), 0, 1_000_000, 999_999) == 0
 }

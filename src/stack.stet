@@ -12,7 +12,7 @@ pub type Stack { pub readonly at: Point, pub readonly blocks: List<Block> }
 
 Stack is Equal
 
-pub fn Stack.new(at: Point, take blocks: List<Block>) -> Stack {
+internal fn Stack.new(at: Point, take blocks: List<Block>) -> Stack {
   proved require not blocks.is_empty() and is_chain(blocks)
 
   Stack { at, blocks }
@@ -38,7 +38,7 @@ pub fn lift(edit stacks: List<Stack>, from: Location) -> List<Block> {
 }
 
 // Returns the top left corner of a block that's in this stack.
-pub fn Stack.corner_of(self, id: BlockId, style: Style) -> Point {
+internal fn Stack.corner_of(self, id: BlockId, style: Style) -> Point {
   placed = lay_out(@blocks, @at, style)
   block = placed.first_where(each => each.id == id) else panic("the block is in this stack")
   block.bounds.corner()

@@ -1,6 +1,7 @@
 // The stacks of an editor, and the calls that change them.
 
 import ./block { Block, BlockId, check_chain, ids_of }
+import ./connection { Connection }
 import ./drag { Drag }
 import ./geometry { Point, max_coordinate }
 import ./options { Options }
@@ -58,10 +59,12 @@ pub fn Workspace.start_drag(edit self, id: BlockId, pointer: Point) fails Proble
   @drag = Drag(@stacks, id, pointer, @options)
 }
 
-pub fn Workspace.drag_to(edit self, pointer: Point) fails Problem {
+// Moves the held blocks, and returns the connection that they'd join if they were dropped now.
+pub fn Workspace.drag_to(edit self, pointer: Point) -> ignorable Connection? fails Problem {
   check_range(pointer)
   edit drag = @drag else fail :no_drag
-  drag.move_to(pointer)
+  drag.move_to(pointer, @options)
+  drag.connection()
 }
 
 // Lets go of the held blocks.

@@ -1,0 +1,69 @@
+import snap_blocks { Block, Connection, Extent, Point }
+import ./kit {
+  at, grab, if_else, make, move, number, plus, repeat, start, step, stop, truth, workspace_of,
+}
+
+// Returns what's previewed when `held` is brought to `corner`, with `resting` at the origin.
+fn preview(resting: [Block], held: [Block], corner: Point) -> Connection? {
+  var space = workspace_of([copy resting, copy held])
+  grab(edit space, held[0].id)
+  space.drag_to(corner)
+}
+
+test "commands snap below a block, above a stack and into a mouth" {
+  resting = [step(1), repeat(2)]
+  held = [step(8), step(9)]
+  expect preview(resting, held, at(3, 44)) == :below(1)
+  expect preview(resting, held, at(14, 82)) == :inside(2, 1)
+  expect preview(resting, held, at(0, 152)) == :below(2)
+  expect preview(resting, held, at(0, 153)) is none
+  expect preview(resting, held, at(0, -80)) == :above(1)
+  expect preview(resting, held, at(0, -40)) is none
+}
+
+test "nothing goes above a hat or below a cap" {
+  expect preview([start(1)], [step(9)], at(0, -40)) is none
+  expect preview([stop(1)], [step(9)], at(0, 40)) is none
+  expect preview([step(1)], [start(9)], at(0, 40)) is none
+  expect preview([step(1)], [stop(9)], at(0, -40)) is none
+  expect preview([repeat(1)], [start(9)], at(16, 40)) is none
+  expect preview([step(1)], [start(9)], at(0, -40)) == :above(1)
+}
+
+test "a value passes over a socket of the wrong type for one that fits" {
+  resting = [if_else(1).holding(2, [move(2)])]
+  expect preview(resting, [truth(9)], at(50, 28)) == :inside(1, 1)
+  expect preview(resting, [number(9)], at(50, 28)) == :inside(2, 1)
+  expect preview(resting, [number(9)], at(34, 8)) is none
+  expect preview([step(1)], [number(9)], at(0, 40)) is none
+}
+
+test "held blocks can't snap to themselves" {
+  var space = workspace_of([[repeat(1).holding(1, [step(2)]), step(3)]])
+  grab(edit space, 1)
+  expect space.drag_to(each(at(16, 40), at(16, 80), at(0, 136))) is none
+}
+
+test "a shaking hand between two connections doesn't change the preview" {
+  var space = workspace_of([[step(1), step(2)], [step(9)]])
+  grab(edit space, 9)
+  for y in [55, 61, 59, 63, 57] { expect space.drag_to(at(0, y)) == :below(1) }
+  for y in [64, 59, 61, 57, 63] { expect space.drag_to(at(0, y)) == :below(2) }
+  expect space.drag_to(at(0, 56)) == :below(1)
+}
+
+test "a tall value lines up by its middle, and snaps back to where it was lifted from" {
+  tall = make(9, :value("number"), [:label("", Extent { width: 20, height: 192 })])
+  expect preview([move(1)], [tall], at(54, -80)) == :inside(1, 1)
+
+  var space = workspace_of([[move(1).holding(1, [plus(2).holding(0, [tall])])]])
+  grab(edit space, 9)
+  expect space.drag_to(at(63, 9)) == :inside(2, 0)
+}
+
+test "of two connections in the same place, the one in front is chosen" {
+  var space = workspace_of([[step(1)], [step(9)]])
+  space.add([step(2)], at(0, 0))
+  grab(edit space, 9)
+  expect space.drag_to(at(0, 40)) == :below(2)
+}
