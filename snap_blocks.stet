@@ -4,7 +4,9 @@ pub module
 
 import ./src/block
 import ./src/connection
+import ./src/drag
 import ./src/geometry
+import ./src/join
 import ./src/layout
 import ./src/options
 import ./src/outline
@@ -33,6 +35,9 @@ pub type Options = options.Options
 pub type Style = outline.Style
 
 pub type Connection = connection.Connection
+pub type Dropped = drag.Dropped
+pub type Displaced = join.Displaced
+pub type Fate = join.Fate
 
 pub type Scene = scene.Scene
 pub type Placed = layout.Placed

@@ -116,3 +116,29 @@ pub fn cut(edit blocks: List<Block>, path: [Step], index: Size) -> List<Block> {
   [step, ..] = path else return blocks.split_off(index)
   cut(edit blocks[step.block].contents[step.part], path[1..], index)
 }
+
+// Adds `tail` to the end of the list that `path` leads to. `holder` is the part that `blocks` are
+// in, if any. Only connections that fit are ever offered, and this checks that once more.
+pub fn graft(
+  edit blocks: List<Block>,
+  path: [Step],
+  take tail: List<Block>,
+  holder: read Part? = none,
+) {
+  require not tail.is_empty()
+
+  if path is [step, ..] {
+    edit block = blocks[step.block]
+    return graft(edit block.contents[step.part], path[1..], tail, block.shape.parts[step.part])
+  }
+
+  form = tail[0].shape.form
+  fits = if blocks.last() is some(last) {
+    last.shape.form.joins_below() and form.joins_above()
+  } else {
+    holder?.admits(form) else true
+  }
+
+  if not fits { panic("blocks are only joined where they fit") }
+  blocks.append(tail)
+}

@@ -3,6 +3,7 @@
 import ./block { Block, BlockId }
 import ./connection { Connection, connection_at }
 import ./geometry { Point }
+import ./join { Displaced, join }
 import ./layout { Placed, lay_out }
 import ./options { Options }
 import ./problem { Problem }
@@ -24,6 +25,9 @@ pub type Drag {
   targets: List<Target>,
   previewed: Size?,
 }
+
+// What a drop did. There's no connection if the blocks were set down loose.
+pub data Dropped { connection: Connection?, displaced: Displaced? }
 
 pub fn Drag.new(stacks: [Stack], id: BlockId, pointer: Point, options: Options) -> Drag
     fails Problem {
@@ -52,7 +56,16 @@ pub fn Drag.move_to(edit self, pointer: Point, options: Options) {
 pub fn Drag.connection(self) -> Connection? { @targets[try @previewed].connection }
 
 // Returns the stacks as they'd be if the held blocks were dropped now.
-pub fn Drag.outcome(self) -> List<Stack> { @rest + [Stack(@corner, @held)] }
+pub fn Drag.outcome(self, options: Options) -> (List<Stack>, Dropped) {
+  var stacks = copy @rest, displaced: Displaced? = none
+  if @previewed is some(i) {
+    displaced = join(edit stacks, @held, @targets[i], options)
+  } else {
+    stacks.push(Stack(@corner, @held))
+  }
+
+  (stacks, Dropped { connection: @connection(), displaced })
+}
 
 pub fn Drag.scene(self, options: Options) -> Scene {
   var blocks = lay_out_stacks(@rest, options.style)

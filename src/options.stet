@@ -11,4 +11,10 @@ pub data Options {
 
   // Another connection has to be more than this much closer to take over the preview.
   switch_margin: Length = 6,
+
+  // The space that's left around a stack that's bumped aside.
+  bump_gap: Length = 16,
+
+  // The farthest that it's moved to the right, or downward.
+  bump_range: Length = 400,
 }

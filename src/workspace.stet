@@ -2,7 +2,7 @@
 
 import ./block { Block, BlockId, check_chain, ids_of }
 import ./connection { Connection }
-import ./drag { Drag }
+import ./drag { Drag, Dropped }
 import ./geometry { Point, max_coordinate }
 import ./options { Options }
 import ./problem { Problem }
@@ -67,10 +67,12 @@ pub fn Workspace.drag_to(edit self, pointer: Point) -> ignorable Connection? fai
   drag.connection()
 }
 
-// Lets go of the held blocks.
-pub fn Workspace.drop(edit self) fails Problem {
+// Lets go of the held blocks. They join the previewed connection, or else stay where they are.
+pub fn Workspace.drop(edit self) -> ignorable Dropped fails Problem {
   drag = @drag.take() else fail :no_drag
-  @stacks = drag.outcome()
+  (stacks, dropped) = drag.outcome(@options)
+  @stacks = stacks
+  dropped
 }
 
 // Puts the held blocks back, if there are any.

@@ -1,0 +1,77 @@
+// Joins held blocks to a stack, and decides what becomes of the blocks that were in their place.
+
+import ./block { Block, BlockId, cut, find, graft }
+import ./bump { set_aside }
+import ./connection { Connection }
+import ./geometry { Point }
+import ./layout { bounds_of, lay_out }
+import ./options { Options }
+import ./scene { lay_out_stacks }
+import ./shape { Form }
+import ./stack { Stack, locate }
+import ./target { Target }
+
+pub type Fate =
+  | reattached(Connection)  // It joined one of the blocks that were dropped.
+  | bumped(Point)           // It starts a new stack, whose top left corner is here.
+
+// The block that was in the way. Everything inside and below it shares its fate.
+pub data Displaced { block: BlockId, fate: Fate }
+
+// The stack that's joined comes to the front, and one that's bumped goes in front of that.
+pub fn join(
+  edit stacks: List<Stack>,
+  take held: List<Block>,
+  target: Target,
+  options: Options,
+) -> Displaced? {
+  connection = target.connection
+  location = locate(stacks, connection.block()) catch _ { panic("a target is on a resting block") }
+  site = connection.entry(location.site)
+
+  joined = stacks.remove(location.stack)
+  var blocks = copy joined.blocks
+  var loose = cut(edit blocks, site.path, site.index)
+  reattached = reattach(edit held, edit loose)
+  graft(edit blocks, site.path, held)
+
+  // The blocks that were already there stay still when others go on top of them.
+  is_on_top = site.path.is_empty() and site.index == 0
+  stacks.push(Stack(if is_on_top { target.point } else { joined.at }, blocks))
+
+  first = loose.first() else return reattached
+  id = first.id
+  corner = bump(edit stacks, loose, joined.corner_of(id, options.style), options)
+  Displaced { block: id, fate: :bumped(corner) }
+}
+
+// Moves the loose blocks onto the held ones, if there's a place for them.
+fn reattach(edit held: List<Block>, edit loose: List<Block>) -> Displaced? {
+  first = try loose.first()
+  id = first.id
+  home = try new_home(held, first.shape.form)
+
+  site = home.entry(find(held, home.block()) else panic("a new home is on a held block"))
+  graft(edit held, site.path, replace(edit loose, []))
+  Displaced { block: id, fate: :reattached(home) }
+}
+
+// Returns where on the held blocks a displaced block of this form goes.
+fn new_home(held: [Block], form: Form) -> Connection? {
+  last = try held.last()
+  if last.shape.form.joins_below() and form.joins_above() { :below(last.id) } else { none }
+}
+
+// Sets the loose blocks down near `origin`, where they were, and returns their new corner.
+fn bump(
+  edit stacks: List<Stack>,
+  take loose: List<Block>,
+  origin: Point,
+  options: Options,
+) -> Point {
+  bounds = bounds_of(lay_out(loose, origin, options.style))
+  obstacles = lay_out_stacks(stacks, options.style).flat_map(block => block.body)
+  corner = set_aside(bounds, obstacles, options.bump_gap, options.bump_range)
+  stacks.push(Stack(corner, loose))
+  corner
+}

@@ -1,0 +1,66 @@
+import snap_blocks { Block, Displaced, Point, Workspace }
+import ./kit {
+  at, corner_of, grab, move, number, outlines, repeat, start, step, stop, workspace_of,
+}
+
+// Drops `held` at `corner`, with `resting` at the origin.
+fn after_drop(resting: [Block], held: [Block], corner: Point) -> (Workspace, Displaced?) {
+  var space = workspace_of([copy resting, copy held])
+  grab(edit space, held[0].id)
+  space.drag_to(corner)
+  displaced = space.drop().displaced
+  (space, displaced)
+}
+
+test "a stack joins the end of another, and displaces nothing" {
+  (space, displaced) = after_drop([start(1)], [step(8), step(9)], at(5, 45))
+  expect outlines(space) == ["1 8 9"] and displaced is none
+  expect corner_of(space, 8) == at(0, 40)
+}
+
+test "what follows an insertion is reattached below it" {
+  (space, displaced) = after_drop([start(1), step(2), step(3)], [step(8), step(9)], at(0, 40))
+  expect outlines(space) == ["1 8 9 2 3"]
+  expect displaced == Displaced { block: 2, fate: :reattached(:below(9)) }
+
+  (nested, _) = after_drop([repeat(1).holding(1, [step(2)]), step(3)], [step(9)], at(16, 40))
+  expect outlines(nested) == ["1(9 2) 3"]
+}
+
+test "a stack stays still when blocks go on top of it" {
+  (space, _) = after_drop([step(1)], [start(8), step(9)], at(7, -85))
+  expect outlines(space) == ["8 9 1"] and corner_of(space, 1) == at(0, 0)
+}
+
+test "a cap bumps aside what was below it" {
+  (space, displaced) = after_drop([start(1), step(2), step(3)], [stop(9)], at(0, 40))
+  expect outlines(space) == ["1 9", "2 3"]
+  expect displaced == Displaced { block: 2, fate: :bumped(at(0, 96)) }
+  expect corner_of(space, 2) == at(0, 96)
+}
+
+test "a value bumps aside the one that it replaces" {
+  resting = [move(1).holding(1, [number(2)]), move(3), move(4)]
+  (space, displaced) = after_drop(resting, [number(9)], at(54, 8))
+  expect outlines(space) == ["1(9) 3() 4()", "2"]
+  expect displaced == Displaced { block: 2, fate: :bumped(at(114, 8)) }
+}
+
+test "a bumped block keeps clear of other stacks too" {
+  var space = workspace_of([[start(1), step(2)], [stop(9)]])
+  space.add([step(3)], at(0, 110))
+  grab(edit space, 9)
+  space.drag_to(at(0, 40))
+  expect space.drop().displaced == Displaced { block: 2, fate: :bumped(at(112, 40)) }
+  expect outlines(space) == ["3", "1 9", "2"]
+}
+
+test "a click changes no connection, and moves nothing" {
+  var space = workspace_of([[start(1), repeat(2).holding(1, [move(3).holding(1, [number(4)])])]])
+  space.add([step(5)], at(0, 137))
+  before = space.stacks
+
+  grab(edit space, each(1..=5))
+  expect space.drop().displaced is none
+  expect space.stacks.size == 2 and before.all(stack => space.stacks.has(stack))
+}
