@@ -59,7 +59,24 @@ fn reattach(edit held: List<Block>, edit loose: List<Block>) -> Displaced? {
 // Returns where on the held blocks a displaced block of this form goes.
 fn new_home(held: [Block], form: Form) -> Connection? {
   last = try held.last()
-  if last.shape.form.joins_below() and form.joins_above() { :below(last.id) } else { none }
+  if last.shape.form.joins_below() and form.joins_above() { return :below(last.id) }
+  first_vacancy(last, form)
+}
+
+// Finds the first empty socket or mouth that fits, in reading order. A value may go deep into an
+// expression, but commands only go in the block's own mouths, where they still run next.
+fn first_vacancy(block: Block, form: Form) -> Connection? {
+  for part, inside in block.contents {
+    if inside.first() is some(inner) {
+      if form is :value(_) and inner.shape.form is :value(_) {
+        return first_vacancy(inner, form) else continue
+      }
+    } else if block.shape.parts[part].admits(form) {
+      return :inside(block.id, part)
+    }
+  }
+
+  none
 }
 
 // Sets the loose blocks down near `origin`, where they were, and returns their new corner.

@@ -1,6 +1,7 @@
 import snap_blocks { Block, Displaced, Point, Workspace }
 import ./kit {
-  at, corner_of, grab, move, number, outlines, repeat, start, step, stop, workspace_of,
+  at, corner_of, forever, grab, move, number, outlines, plus, say, truth, repeat, start, step, stop,
+  workspace_of,
 }
 
 // Drops `held` at `corner`, with `resting` at the origin.
@@ -44,6 +45,34 @@ test "a value bumps aside the one that it replaces" {
   (space, displaced) = after_drop(resting, [number(9)], at(54, 8))
   expect outlines(space) == ["1(9) 3() 4()", "2"]
   expect displaced == Displaced { block: 2, fate: :bumped(at(114, 8)) }
+}
+
+test "a replaced value moves into the first empty socket that takes it" {
+  resting = [say(1).holding(1, [number(2)])]
+  (space, displaced) = after_drop(resting, [plus(9)], at(54, 4))
+  expect outlines(space) == ["1(9(2|))"]
+  expect displaced == Displaced { block: 2, fate: :reattached(:inside(9, 0)) }
+
+  (nested, _) =
+    after_drop(resting, [plus(9).holding(0, [plus(8).holding(0, [number(7)])])], at(54, 0))
+  expect outlines(nested) == ["1(9(8(7|2)|))"]
+
+  (later, _) = after_drop(resting, [plus(9).holding(0, [number(8)])], at(54, 4))
+  expect outlines(later) == ["1(9(8|2))"]
+}
+
+test "a replaced value isn't rehomed in a socket of the wrong type" {
+  (space, _) = after_drop([say(1).holding(1, [truth(2)])], [plus(9)], at(54, 4))
+  expect outlines(space) == ["1(9(|))", "2"]
+}
+
+test "a cap with an empty mouth takes in what was below it" {
+  resting = [start(1), step(2), step(3)]
+  (space, _) = after_drop(resting, [step(8), forever(9)], at(0, 40))
+  expect outlines(space) == ["1 8 9(2 3)"]
+
+  (full, _) = after_drop(resting, [forever(9).holding(1, [repeat(8)])], at(0, 40))
+  expect outlines(full) == ["1 9(8())", "2 3"]
 }
 
 test "a bumped block keeps clear of other stacks too" {
