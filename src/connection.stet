@@ -7,10 +7,13 @@ pub type Connection =
   | above(BlockId)         // On top of the stack that this block starts.
   | inside(BlockId, Size)  // In a socket, or at the start of a mouth. The number is the part's.
 
+  // In this block's place, with it and all below it in this mouth of the first held block.
+  | around(BlockId, Size)
+
 // The block that's joined.
 pub fn Connection.block(self) -> BlockId {
   match self {
-    :below(id) | :above(id) | :inside(id, _) => id
+    :below(id) | :above(id) | :inside(id, _) | :around(id, _) => id
   }
 }
 
@@ -19,7 +22,7 @@ internal fn Connection.entry(self, take site: Site) -> Site {
   match self {
     :below(_) => Site { path: site.path, index: site.index + 1 }
     :inside(_, part) => Site { path: site.path + [Step { block: site.index, part }], index: 0 }
-    :above(_) => site
+    :above(_) | :around(_, _) => site
   }
 }
 

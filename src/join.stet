@@ -32,10 +32,10 @@ pub fn join(
   joined = stacks.remove(location.stack)
   var blocks = copy joined.blocks
   var loose = cut(edit blocks, site.path, site.index)
-  reattached = reattach(edit held, edit loose)
+  reattached = reattach(edit held, edit loose, connection)
   graft(edit blocks, site.path, held)
 
-  // The blocks that were already there stay still when others go on top of them.
+  // The blocks that were already there stay still when others go on top of or around them.
   is_on_top = site.path.is_empty() and site.index == 0
   stacks.push(Stack(if is_on_top { target.point } else { joined.at }, blocks))
 
@@ -46,10 +46,10 @@ pub fn join(
 }
 
 // Moves the loose blocks onto the held ones, if there's a place for them.
-fn reattach(edit held: List<Block>, edit loose: List<Block>) -> Displaced? {
+fn reattach(edit held: List<Block>, edit loose: List<Block>, connection: Connection) -> Displaced? {
   first = try loose.first()
   id = first.id
-  home = try new_home(held, first.shape.form)
+  home = try new_home(held, first.shape.form, connection)
 
   site = home.entry(find(held, home.block()) else panic("a new home is on a held block"))
   graft(edit held, site.path, replace(edit loose, []))
@@ -57,7 +57,9 @@ fn reattach(edit held: List<Block>, edit loose: List<Block>) -> Displaced? {
 }
 
 // Returns where on the held blocks a displaced block of this form goes.
-fn new_home(held: [Block], form: Form) -> Connection? {
+fn new_home(held: [Block], form: Form, connection: Connection) -> Connection? {
+  if connection is :around(_, mouth) { return :inside(held[0].id, mouth) }
+
   last = try held.last()
   if last.shape.form.joins_below() and form.joins_above() { return :below(last.id) }
   first_vacancy(last, form)

@@ -16,19 +16,40 @@ pub data Target {
 }
 
 // What matters about the held blocks when looking for connections.
-data Plug { first: Form, last: Form, bounds: Rect }
+data Plug {
+  first: Form,
+  last: Form,
+  bounds: Rect,
+
+  // The first block's empty mouths, and how far each one's corner is from the block's.
+  empty_mouths: List<(Size, Point)>,
+}
+
+fn Plug.new(held: [Block], style: Style) -> Plug {
+  require not held.is_empty()
+
+  placed = lay_out(held, Point { x: 0, y: 0 }, style)
+  var empty_mouths = List<(Size, Point)>()
+  for i, part in held[0].shape.parts {
+    if part is :mouth and held[0].contents[i].is_empty() {
+      empty_mouths.push((i, placed[0].parts[i].corner()))
+    }
+  }
+
+  Plug {
+    first: held[0].shape.form,
+    last: held[held.size - 1].shape.form,
+    bounds: bounds_of(placed),
+    empty_mouths,
+  }
+}
 
 // The targets are in the order that their blocks are drawn. They're measured without the insertion
 // marker, or else showing one could move its own target away.
 pub fn find_targets(stacks: [Stack], held: [Block], style: Style) -> List<Target> {
   require not held.is_empty()
 
-  plug = Plug {
-    first: held[0].shape.form,
-    last: held[held.size - 1].shape.form,
-    bounds: bounds_of(lay_out(held, Point { x: 0, y: 0 }, style)),
-  }
-
+  plug = Plug(held, style)
   var targets = List<Target>()
   for stack in stacks {
     for i, block in lay_out(stack.blocks, stack.at, style) {
@@ -47,6 +68,17 @@ fn add_targets(edit targets: List<Target>, block: Placed, starts_stack: Bool, pl
       connection: :above(block.id),
       point: Point { x, y: y - plug.bounds.height },
     })
+  }
+
+  // A hat can wrap a whole stack, but can't take the place of a block that hangs from another.
+  can_take_place = plug.first.joins_above() or (starts_stack and plug.first is :hat)
+  if can_take_place and block.shape.form.joins_above() {
+    for (mouth, offset) in plug.empty_mouths {
+      targets.push(Target {
+        connection: :around(block.id, mouth),
+        point: Point { x, y }.minus(offset),
+      })
+    }
   }
 
   for i, part in block.shape.parts {

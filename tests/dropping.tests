@@ -1,16 +1,7 @@
-import snap_blocks { Block, Displaced, Point, Workspace }
+import snap_blocks { Displaced }
 import ./kit {
-  at, corner_of, forever, grab, move, number, outlines, plus, say, truth, repeat, start, step, stop,
-  workspace_of,
-}
-
-// Drops `held` at `corner`, with `resting` at the origin.
-fn after_drop(resting: [Block], held: [Block], corner: Point) -> (Workspace, Displaced?) {
-  var space = workspace_of([copy resting, copy held])
-  grab(edit space, held[0].id)
-  space.drag_to(corner)
-  displaced = space.drop().displaced
-  (space, displaced)
+  after_drop, at, corner_of, forever, grab, move, number, outlines, plus, say, truth, repeat, start,
+  step, stop, workspace_of,
 }
 
 test "a stack joins the end of another, and displaces nothing" {

@@ -1,6 +1,6 @@
 // The blocks that the tests play with.
 
-import snap_blocks { Block, BlockId, Extent, Form, Part, Point, Shape, Workspace }
+import snap_blocks { Block, BlockId, Displaced, Extent, Form, Part, Point, Shape, Workspace }
 
 pub fn label(width: u8) -> Part { :label("", Extent { width, height: 16 }) }
 
@@ -70,3 +70,12 @@ pub fn corner_of(space: Workspace, id: BlockId) -> Point {
 
 // Lifts a block by its top left corner, so that the corner goes wherever the pointer does.
 pub fn grab(edit space: Workspace, id: BlockId) { space.start_drag(id, corner_of(space, id)) }
+
+// Drops `held` at `corner`, with `resting` at the origin.
+pub fn after_drop(resting: [Block], held: [Block], corner: Point) -> (Workspace, Displaced?) {
+  var space = workspace_of([copy resting, copy held])
+  grab(edit space, held[0].id)
+  space.drag_to(corner)
+  displaced = space.drop().displaced
+  (space, displaced)
+}
