@@ -40,6 +40,7 @@ pub type Displaced = join.Displaced
 pub type Fate = join.Fate
 
 pub type Scene = scene.Scene
+pub type Marker = scene.Marker
 pub type Placed = layout.Placed
 pub type Role = layout.Role
 

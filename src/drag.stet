@@ -1,13 +1,13 @@
 // A drag in progress. It works on its own copy of the stacks, so that giving it up undoes nothing.
 
-import ./block { Block, BlockId }
+import ./block { Block, BlockId, ids_of }
 import ./connection { Connection, connection_at }
-import ./geometry { Point }
+import ./geometry { Point, Rect }
 import ./join { Displaced, join }
 import ./layout { Placed, lay_out }
 import ./options { Options }
 import ./problem { Problem }
-import ./scene { Scene, lay_out_stacks }
+import ./scene { Marker, Scene, lay_out_stacks }
 import ./snap { choose }
 import ./stack { Stack, lift, locate }
 import ./target { Target, find_targets }
@@ -68,10 +68,32 @@ pub fn Drag.outcome(self, options: Options) -> (List<Stack>, Dropped) {
 }
 
 pub fn Drag.scene(self, options: Options) -> Scene {
-  var blocks = lay_out_stacks(@rest, options.style)
-  for block in lay_out(@held, @corner, options.style) {
-    blocks.push(Placed { ..block, role: :held })
+  var scene = @scene_underneath(options)
+  for block in take lay_out(@held, @corner, options.style) {
+    scene.blocks.push(Placed { ..block, role: :held })
   }
 
-  Scene { blocks }
+  scene
+}
+
+// The preview is drawn from the outcome itself, so a drop can't do anything else.
+fn Drag.scene_underneath(self, options: Options) -> Scene {
+  connection = @connection() else return Scene { blocks: lay_out_stacks(@rest, options.style) }
+  (stacks, dropped) = @outcome(options)
+
+  held_ids = Set.of(ids_of(@held))
+  var blocks = lay_out_stacks(stacks, options.style), bounds: Rect? = none
+  for edit block in blocks {
+    if not held_ids.has(block.id) { continue }
+    block.role = :marker
+    bounds = block.bounds.union(bounds else block.bounds)
+  }
+
+  marker = Marker {
+    connection,
+    bounds: bounds else panic("the held blocks are in the outcome"),
+    displaced: dropped.displaced,
+  }
+
+  Scene { blocks, marker }
 }

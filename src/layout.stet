@@ -7,7 +7,8 @@ import ./shape { Part, Shape }
 
 pub type Role =
   | resting
-  | held  // It's following the pointer.
+  | held    // It's following the pointer.
+  | marker  // It's a second copy of a held block, which shows where that one would land.
 
 pub data Placed {
   id: BlockId,

@@ -1,23 +1,35 @@
 // What an editor draws.
 
 import ./block { BlockId }
-import ./geometry { Point }
+import ./connection { Connection }
+import ./geometry { Point, Rect }
+import ./join { Displaced }
 import ./layout { Placed, lay_out }
 import ./outline { Style }
 import ./stack { Stack }
 
-// The blocks are in the order to draw them, from back to front.
-pub data Scene { blocks: List<Placed> }
+// While there's a marker, the resting blocks are where they'd be after the drop.
+pub data Scene {
+  // In the order to draw them, from back to front.
+  blocks: List<Placed>,
+  marker: Marker? = none,
+}
+
+// What dropping the held blocks would do. `bounds` surrounds the place where they'd land.
+pub data Marker { connection: Connection, bounds: Rect, displaced: Displaced? }
 
 pub fn lay_out_stacks(stacks: [Stack], style: Style) -> List<Placed> {
   stacks.flat_map(stack => lay_out(stack.blocks, stack.at, style))
 }
 
+// Finds the block itself, and not its copy in the marker.
 pub fn Scene.block(self, id: BlockId) -> read Placed? {
-  @blocks.first_where(block => block.id == id)
+  @blocks.first_where(block => block.id == id and block.role is not :marker)
 }
 
 // Returns the frontmost block at a point. The gap of an empty mouth isn't part of its block.
 pub fn Scene.block_at(self, point: Point) -> BlockId? {
-  @blocks.last_where(block => block.body.any(strip => strip.has(point)))?.id
+  @blocks.last_where(
+    block => block.role is not :marker and block.body.any(strip => strip.has(point))
+  )?.id
 }

@@ -80,7 +80,7 @@ pub fn Workspace.cancel_drag(edit self) { @drag = none }
 
 pub fn Workspace.is_dragging(self) -> Bool { @drag is not none }
 
-// Returns every block's rectangles.
+// Returns every block's rectangles, and the insertion marker if a connection is previewed.
 pub fn Workspace.scene(self) -> Scene {
   if @drag is some(drag) { return drag.scene(@options) }
   Scene { blocks: lay_out_stacks(@stacks, @options.style) }

@@ -13,12 +13,14 @@ test "a block is lifted with everything below it, and keeps its distance from th
   expect outlines(space) == ["1", "5", "2(3) 4"] and space.stacks[2].at == at(300, 200)
 }
 
-test "a mouth closes up when its blocks are lifted, and keeps what's below it" {
+test "a mouth closes up when its blocks are dragged away, and keeps what's below it" {
   var space = workspace_of([[repeat(1).holding(1, [step(2), step(3)]), step(4)]])
   grab(edit space, 2)
-  expect corner_of(space, 4) == at(0, 80)
+  expect corner_of(space, 4) == at(0, 136)  // The marker holds their place.
 
   space.drag_to(at(500, 0))
+  expect corner_of(space, 4) == at(0, 80)
+
   space.drop()
   expect outlines(space) == ["1() 4", "2 3"]
 }

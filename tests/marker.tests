@@ -1,0 +1,41 @@
+import snap_blocks { Displaced, Marker, Rect }
+import ./kit { at, corner_of, grab, move, number, repeat, start, step, workspace_of }
+
+test "the marker shows where the held blocks would land, and the others make room" {
+  var space = workspace_of([[start(1), step(2)], [step(8), move(9)]])
+  grab(edit space, 8)
+  expect space.scene().marker is none
+
+  space.drag_to(at(9, 45))
+  scene = space.scene()
+  expect scene.marker == Marker {
+    connection: :below(1),
+    bounds: Rect { x: 0, y: 40, width: 94, height: 80 },
+    displaced: Displaced { block: 2, fate: :reattached(:below(9)) },
+  }
+
+  expect scene.blocks.map(block => (block.id, block.role))
+    == [(1, :resting), (8, :marker), (9, :marker), (2, :resting), (8, :held), (9, :held)]
+  expect corner_of(space, 2) == at(0, 120) and corner_of(space, 8) == at(9, 45)
+  expect scene.block_at(at(2, 50)) is none and scene.block_at(at(12, 50)) == 8
+
+  space.drag_to(at(300, 45))
+  expect space.scene().marker is none and corner_of(space, 2) == at(0, 40)
+}
+
+test "a marker that wraps is stretched around the stack" {
+  var space = workspace_of([[step(1), step(2)], [repeat(9)]])
+  grab(edit space, 9)
+  space.drag_to(at(-12, -44))
+  expect space.scene().marker?.bounds == Rect { x: -16, y: -40, width: 92, height: 136 }
+}
+
+test "the marker says where a block would be bumped to" {
+  var space = workspace_of([[move(1).holding(1, [number(2)])], [number(9)]])
+  grab(edit space, 9)
+  space.drag_to(at(54, 8))
+
+  marker = space.scene().marker else panic("a socket is in reach")
+  expect marker.displaced == Displaced { block: 2, fate: :bumped(corner_of(space, 2)) }
+  expect space.drop().displaced == marker.displaced
+}
