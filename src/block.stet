@@ -1,6 +1,7 @@
 // Trees of blocks. A block owns the blocks inside it, and a list owns the blocks of a stack. There
 // are no links, so a cycle can't be written down.
 
+import ./geometry { Extent }
 import ./problem { Problem }
 import ./shape { Form, Part, Shape }
 
@@ -141,4 +142,29 @@ pub fn graft(
 
   if not fits { panic("blocks are only joined where they fit") }
   blocks.append(tail)
+}
+
+// Replaces a label of the block at `index`, in the list that `path` leads to.
+pub fn set_label(
+  edit blocks: List<Block>,
+  path: [Step],
+  index: Size,
+  part: Int,
+  text: Str,
+  extent: Extent,
+) fails Problem {
+  if path is [step, ..] {
+    return set_label(
+      edit blocks[step.block].contents[step.part],
+      path[1..],
+      index,
+      part,
+      text,
+      extent,
+    )
+  }
+
+  edit block = blocks[index]
+  if block.shape.parts.get(part) is not some(:label(_, _)) { fail :no_such_label(block.id, part) }
+  block.shape.edit_value(shape => shape.parts[part] = :label(text, extent))
 }

@@ -6,6 +6,7 @@ import ./geometry { Point, max_coordinate }
 pub type Problem =
   | no_such_block(BlockId)
   | no_such_part(BlockId, Int)
+  | no_such_label(BlockId, Int)
   | occupied(BlockId, Int)
   | does_not_fit(BlockId)
   | duplicate_id(BlockId)
@@ -19,6 +20,7 @@ Problem is Shown {
     match self {
       :no_such_block(id) => "there's no block {id}"
       :no_such_part(id, part) => "block {id} has no part {part}"
+      :no_such_label(id, part) => "part {part} of block {id} isn't a label"
       :occupied(id, part) => "part {part} of block {id} is already filled"
       :does_not_fit(id) => "block {id} doesn't fit there"
       :duplicate_id(id) => "two blocks would have the id {id}"

@@ -1,7 +1,7 @@
 // The stacks that lie on the workspace. A list of them runs from back to front.
 
-import ./block { Block, BlockId, Site, cut, find, is_chain }
-import ./geometry { Point }
+import ./block { Block, BlockId, Site, cut, find, is_chain, set_label }
+import ./geometry { Extent, Point }
 import ./layout { lay_out }
 import ./outline { Style }
 import ./problem { Problem }
@@ -42,4 +42,9 @@ internal fn Stack.corner_of(self, id: BlockId, style: Style) -> Point {
   placed = lay_out(@blocks, @at, style)
   block = placed.first_where(each => each.id == id) else panic("the block is in this stack")
   block.bounds.corner()
+}
+
+internal fn Stack.set_label(edit self, site: Site, part: Int, text: Str, extent: Extent)
+    fails Problem {
+  set_label(edit @blocks, site.path, site.index, part, text, extent)
 }

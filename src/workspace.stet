@@ -3,7 +3,7 @@
 import ./block { Block, BlockId, check_chain, ids_of }
 import ./connection { Connection }
 import ./drag { Drag, Dropped }
-import ./geometry { Point, max_coordinate }
+import ./geometry { Extent, Point, max_coordinate }
 import ./options { Options }
 import ./problem { Problem }
 import ./scene { Scene, lay_out_stacks }
@@ -50,6 +50,14 @@ pub fn Workspace.remove(edit self, id: BlockId) -> List<Block> fails Problem {
   removed = lift(edit @stacks, location)
   for gone in ids_of(removed) { @ids.swap_remove(gone) }
   removed
+}
+
+// Changes the label at position `part` of one block's shape, as when someone types a number in it.
+pub fn Workspace.set_label(edit self, id: BlockId, part: Int, text: Str, extent: Extent)
+    fails Problem {
+  @check_idle()
+  location = locate(@stacks, id)
+  @stacks[location.stack].set_label(location.site, part, text, extent)
 }
 
 // Lifts a block with everything inside and below it. They keep their distance from the pointer.

@@ -1,5 +1,5 @@
-import snap_blocks { Problem }
-import ./kit { at, move, number, outline, outlines, repeat, start, step, stop, workspace_of }
+import snap_blocks { Extent, Problem }
+import ./kit { at, grab, move, number, outline, outlines, repeat, start, step, stop, workspace_of }
 
 test "a stack that's refused adds nothing" {
   var space = workspace_of([[start(1), move(2).holding(1, [number(3)])]])
@@ -36,6 +36,23 @@ test "the block at a point is the frontmost and innermost" {
   expect scene.block_at(at(60, 20)) == 2
   expect scene.block_at(at(5, 90)) == 3 and scene.block_at(at(20, 90)) is none
   expect scene.block(3)?.bounds.y == 40 and scene.block(9) is none
+}
+
+test "a label can be changed, and the blocks around it grow" {
+  var space = workspace_of([[move(1).holding(1, [number(2)]), move(3).holding(1, [number(4)])]])
+  wide = Extent { width: 120, height: 16 }
+  space.set_label(2, 0, "1000000", wide)
+
+  scene = space.scene()
+  expect scene.blocks.map(block => block.bounds.width) == [198, 136, 98, 36]
+  expect scene.blocks[1].shape.parts == [:label("1000000", wide)]
+
+  expect space.set_label(1, each(-1, 1, 2), "", wide) fails :no_such_label(1, _)
+  expect space.set_label(5, 0, "", wide) fails :no_such_block(5)
+  expect space.scene() == scene
+
+  grab(edit space, 3)
+  expect space.set_label(2, 0, "", wide) fails :drag_in_progress
 }
 
 test "a problem says what went wrong" {
