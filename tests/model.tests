@@ -1,0 +1,134 @@
+// A slow, plain version of the rules, in which each block has a link to the one that it hangs from.
+// It uses the package's types and rectangles, but none of its decisions.
+
+import snap_blocks { Block, BlockId, Connection, Point, Scene, Shape, Stack }
+
+pub type Link = loose | under(BlockId) | in_part(BlockId, Int)
+
+pub data Model { shapes: Map<BlockId, Shape>, links: Map<BlockId, Link> }
+
+pub fn model_of(stacks: [Stack]) -> Model {
+  var model = Model { shapes: Map(), links: Map() }
+  for stack in stacks { model.read_blocks(stack.blocks, :loose) }
+  model
+}
+
+fn Model.read_blocks(edit self, blocks: [Block], first_link: Link) {
+  for i, block in blocks {
+    if @links.has(block.id) { panic("block {block.id} is there twice") }
+    @shapes[block.id] = Shape { name: "", form: block.shape.form, parts: block.shape.parts }
+    @links[block.id] = if i == 0 { first_link } else { :under(blocks[i - 1].id) }
+    for part, inside in block.contents { @read_blocks(inside, :in_part(block.id, part)) }
+  }
+}
+
+fn Model.occupant(self, place: Link) -> BlockId? {
+  @links.keys().first_where(id => @links[id] == place)
+}
+
+fn Model.last_below(self, id: BlockId) -> BlockId {
+  @last_below(@occupant(:under(id)) else return id)
+}
+
+fn Model.hangs_from(self, id: BlockId, ancestor: BlockId) -> Bool {
+  id == ancestor
+    or @links[id] is :under(parent) | :in_part(parent, _) and @hangs_from(parent, ancestor)
+}
+
+fn Model.fits(self, id: BlockId, place: Link) -> Bool {
+  form = @shapes[id].form
+  match place {
+    :loose => true
+    :under(above) => @shapes[above].form is :hat | :command and form is :command | :cap
+    :in_part(holder, part) => match (@shapes[holder].parts[part], form) {
+      (:mouth, :command | :cap) | (:socket(:any_type), :value(_)) => true
+      (:socket(:one_of(types)), :value(name)) => types.has(name)
+      else => false
+    }
+  }
+}
+
+pub fn Model.everything_fits(self) -> Bool { @links.all((id, link) => @fits(id, link)) }
+
+// Detaches a block, and returns the connection that it had.
+pub fn Model.lift(edit self, held: BlockId) -> Connection? {
+  match replace(edit @links[held], :loose) {
+    :loose => none
+    :under(id) => :below(id)
+    :in_part(id, part) => :inside(id, part)
+  }
+}
+
+// Returns each connection that the held block fits, and where its corner is when it lines up.
+// `resting` is a scene of the other blocks, and `lifted` one of the held blocks at the origin.
+pub fn Model.offers(self, held: BlockId, resting: Scene, lifted: Scene) -> Map<Connection, Point> {
+  first = lifted.blocks[0]
+  last = lifted.block(@last_below(held)) else panic("it's held")
+
+  var offers = Map<Connection, Point>()
+  for block in resting.blocks {
+    if @hangs_from(block.id, held) { panic("block {block.id} should have been lifted") }
+    Point { x, y } = block.bounds.corner()
+
+    if @fits(held, :under(block.id)) {
+      offers[:below(block.id)] = Point { x, y: block.bounds.bottom() }
+    }
+
+    if @links[block.id] is :loose and @fits(block.id, :under(last.id)) {
+      offers[:above(block.id)] = Point { x, y: y - last.bounds.bottom() }
+    }
+
+    for part, rect in block.parts {
+      if not @fits(held, :in_part(block.id, part)) { continue }
+      middle = rect.y + rect.height / 2 - first.bounds.height / 2
+      top = if @shapes[held].form is :value(_) { middle } else { rect.y }
+      offers[:inside(block.id, part)] = Point { x: rect.x, y: top }
+    }
+
+    for part, rect in first.parts {
+      can_wrap = @shapes[held].parts[part] is :mouth
+        and @shapes[held].form is not :value(_)
+        and @occupant(:in_part(held, part)) is none
+        and @fits(block.id, :in_part(held, part))
+        and @fits(held, @links[block.id])
+      if can_wrap {
+        offers[:around(block.id, part)] = Point { x: x - rect.x, y: y - rect.y }
+      }
+    }
+  }
+
+  offers
+}
+
+// Joins the held block, and returns the one that it displaces.
+pub fn Model.join(edit self, held: BlockId, connection: Connection) -> BlockId? {
+  place: Link = match connection {
+    :below(id) => :under(id)
+    :inside(id, part) => :in_part(id, part)
+    :above(id) | :around(id, _) => @links[id]
+  }
+
+  displaced = if connection is :above(id) | :around(id, _) { id } else { @occupant(place) }
+  if displaced is some(id) {
+    last = @last_below(held)
+    var homes: List<Link> = [:under(last)] + @parts_of(last, @shapes[id].form is :value(_))
+    if connection is :around(_, mouth) { homes = [:in_part(held, mouth)] }
+    @links[id] = homes.first_where(home => @occupant(home) is none and @fits(id, home)) else :loose
+  }
+
+  @links[held] = place
+  displaced
+}
+
+// Lists a block's parts in reading order, and perhaps those of the values in its sockets.
+fn Model.parts_of(self, id: BlockId, is_deep: Bool) -> List<Link> {
+  var places = List<Link>()
+  for i, part in @shapes[id].parts {
+    places.push(:in_part(id, i))
+    if is_deep and part is :socket(_) and @occupant(:in_part(id, i)) is some(inner) {
+      places.append(@parts_of(inner, true))
+    }
+  }
+
+  places
+}
