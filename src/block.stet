@@ -42,6 +42,25 @@ pub spec fn is_chain(blocks: [Block]) -> Bool {
   }
 }
 
+// How many blocks have this id, among these and all those inside them.
+pub spec fn copies(blocks: [Block], id: BlockId) -> Int {
+  claim result >= 0
+
+  blocks.sum(block => copies_in(block, id))
+}
+
+spec fn copies_in(block: Block, id: BlockId) -> Int {
+  claim result >= 0
+
+  Int(block.id == id) + block.contents.sum(inside => inside.sum(inner => copies_in(inner, id)))
+}
+
+// Says whether the two lists start with the same form of block, so that one fits wherever the other
+// does.
+spec fn starts_alike(a: [Block], b: [Block]) -> Bool {
+  a.size > 0 and b.size > 0 and a[0].shape.form == b[0].shape.form
+}
+
 // Returns a block whose sockets and mouths are empty.
 pub fn Block.new(id: BlockId, take shape: Shape) -> Block {
   contents = List.filled(shape.parts.size, List<Block>())
@@ -100,20 +119,47 @@ fn search(blocks: [Block], id: BlockId, edit path: List<Step>) -> Size? {
 
 // Lists the ids of these blocks and of all those inside them.
 pub fn ids_of(blocks: [Block]) -> List<BlockId> {
+  claim every id: BlockId { result.count(each => each == id) == copies(blocks, id) }
+
   var ids = List<BlockId>()
   collect_ids(blocks, edit ids)
   ids
 }
 
 fn collect_ids(blocks: [Block], edit ids: List<BlockId>) {
-  for block in blocks {
+  claim every id: BlockId {
+    ids.count(each => each == id) == (old ids).count(each => each == id) + copies(blocks, id)
+  }
+
+  for at, block in blocks {
+    invariant every id: BlockId {
+      ids.count(each => each == id)
+        == (old ids).count(each => each == id) + copies(blocks[..at], id)
+    }
+
     ids.push(block.id)
-    for inside in block.contents { collect_ids(inside, edit ids) }
+    spec before = ids
+    for part, inside in block.contents {
+      invariant every id: BlockId {
+        ids.count(each => each == id)
+          == before.count(each => each == id) + block.contents[..part].sum(list => copies(list, id))
+      }
+
+      collect_ids(inside, edit ids)
+    }
   }
 }
 
 // Removes and returns the blocks from `index` on, in the list that `path` leads to.
 pub fn cut(edit blocks: List<Block>, path: [Step], index: Size) -> List<Block> {
+  claim every id: BlockId {
+    copies(blocks, id) + copies(result, id) == copies(old blocks, id)
+  }
+
+  claim if is_chain(old blocks) { is_chain(blocks) and is_chain(result) }
+  claim blocks.size <= (old blocks).size
+  claim blocks.is_empty() or starts_alike(blocks, old blocks)
+
   [step, ..] = path else return blocks.split_off(index)
   cut(edit blocks[step.block].contents[step.part], path[1..], index)
 }
@@ -127,6 +173,14 @@ pub fn graft(
   holder: read Part? = none,
 ) {
   require not tail.is_empty()
+  proved require is_chain(blocks) and is_chain(tail)
+  claim every id: BlockId {
+    copies(blocks, id) == copies(old blocks, id) + copies(old tail, id)
+  }
+
+  claim not blocks.is_empty() and is_chain(blocks)
+  claim if holder is some(part) and may_hold(part, old blocks) { may_hold(part, blocks) }
+  claim (old blocks).is_empty() or starts_alike(blocks, old blocks)
 
   if path is [step, ..] {
     edit block = blocks[step.block]
@@ -153,6 +207,10 @@ pub fn set_label(
   text: Str,
   extent: Extent,
 ) fails Problem {
+  claim every id: BlockId { copies(blocks, id) == copies(old blocks, id) }
+  claim blocks.size == (old blocks).size
+  claim every i in 0..blocks.size { blocks[i].shape.form == (old blocks)[i].shape.form }
+
   if path is [step, ..] {
     return set_label(
       edit blocks[step.block].contents[step.part],

@@ -1,6 +1,6 @@
 // A drag in progress. It works on its own copy of the stacks, so that giving it up undoes nothing.
 
-import ./block { Block, BlockId, ids_of }
+import ./block { Block, BlockId, copies, ids_of, is_chain }
 import ./connection { Connection, connection_at }
 import ./geometry { Point, Rect }
 import ./join { Displaced, join }
@@ -8,8 +8,8 @@ import ./layout { Placed, lay_out }
 import ./options { Options }
 import ./problem { Problem }
 import ./scene { Marker, Scene, lay_out_stacks }
-import ./snap { choose }
-import ./stack { Stack, lift, locate }
+import ./snap { choose, is_right_choice }
+import ./stack { Stack, copies_on, lift, locate }
 import ./target { Target, find_targets }
 
 pub type Drag {
@@ -25,12 +25,32 @@ pub type Drag {
   targets: List<Target>,
   previewed: Size?,
 }
+  claim not @held.is_empty() and is_chain(@held)
+  claim if @previewed is some(i) { i < @targets.size }
+
+// How many blocks have this id, whether they're held or not.
+pub spec fn Drag.copies(self, id: BlockId) -> Int { copies_on(@rest, id) + copies(@held, id) }
+
+// Says whether `before` became this drag by moving to `pointer`, and choosing a preview by the
+// rule.
+pub spec fn Drag.follows(self, before: Drag, pointer: Point, options: Options) -> Bool {
+  @corner.x == pointer.x + @grip.x
+    and @corner.y == pointer.y + @grip.y
+    and identical(self, Drag { ..before, corner: @corner, previewed: @previewed })
+    and is_right_choice(
+      @targets, @corner, before.previewed, @previewed, options.reach, options.switch_margin,
+    )
+}
 
 // What a drop did. There's no connection if the blocks were set down loose.
 pub data Dropped { connection: Connection?, displaced: Displaced? }
 
 pub fn Drag.new(stacks: [Stack], id: BlockId, pointer: Point, options: Options) -> Drag
     fails Problem {
+  claim if succeeds {
+    every each: BlockId { result.copies(each) == copies_on(stacks, each) }
+  }
+
   location = locate(stacks, id)
   source = stacks[location.stack]
   corner = source.corner_of(id, options.style)
@@ -49,6 +69,8 @@ pub fn Drag.new(stacks: [Stack], id: BlockId, pointer: Point, options: Options) 
 }
 
 pub fn Drag.move_to(edit self, pointer: Point, options: Options) {
+  claim @follows(old self, pointer, options)
+
   @corner = pointer.plus(@grip)
   @previewed = choose(@targets, @corner, @previewed, options.reach, options.switch_margin)
 }
@@ -57,6 +79,9 @@ pub fn Drag.connection(self) -> Connection? { @targets[try @previewed].connectio
 
 // Returns the stacks as they'd be if the held blocks were dropped now.
 pub fn Drag.outcome(self, options: Options) -> (List<Stack>, Dropped) {
+  claim every id: BlockId { copies_on(result.0, id) == @copies(id) }
+  claim result.1.connection == @connection()
+
   var stacks = copy @rest, displaced: Displaced? = none
   if @previewed is some(i) {
     displaced = join(edit stacks, @held, @targets[i], options)

@@ -1,6 +1,6 @@
 // Joins held blocks to a stack, and decides what becomes of the blocks that were in their place.
 
-import ./block { Block, BlockId, cut, find, graft }
+import ./block { Block, BlockId, copies, cut, find, graft, is_chain }
 import ./bump { set_aside }
 import ./connection { Connection }
 import ./geometry { Point }
@@ -8,7 +8,7 @@ import ./layout { bounds_of, lay_out }
 import ./options { Options }
 import ./scene { lay_out_stacks }
 import ./shape { Form }
-import ./stack { Stack, locate }
+import ./stack { Stack, copies_on, locate }
 import ./target { Target }
 
 pub type Fate =
@@ -25,6 +25,11 @@ pub fn join(
   target: Target,
   options: Options,
 ) -> Displaced? {
+  proved require is_chain(held)
+  claim every each: BlockId {
+    copies_on(stacks, each) == copies_on(old stacks, each) + copies(old held, each)
+  }
+
   connection = target.connection
   location = locate(stacks, connection.block()) catch _ { panic("a target is on a resting block") }
   site = connection.entry(location.site)
@@ -47,6 +52,12 @@ pub fn join(
 
 // Moves the loose blocks onto the held ones, if there's a place for them.
 fn reattach(edit held: List<Block>, edit loose: List<Block>, connection: Connection) -> Displaced? {
+  proved require is_chain(held) and is_chain(loose)
+  claim is_chain(held) and is_chain(loose)
+  claim every each: BlockId {
+    copies(held, each) + copies(loose, each) == copies(old held, each) + copies(old loose, each)
+  }
+
   first = try loose.first()
   id = first.id
   home = try new_home(held, first.shape.form, connection)
@@ -88,9 +99,19 @@ fn bump(
   origin: Point,
   options: Options,
 ) -> Point {
+  proved require not loose.is_empty() and is_chain(loose)
+  claim stacks.size == (old stacks).size + 1 and stacks[stacks.size - 1].at == result
+  claim every id: BlockId {
+    copies_on(stacks, id) == copies_on(old stacks, id) + copies(old loose, id)
+  }
+
+  // They don't go far.
+  claim 0 <= result.x - origin.x <= options.bump_range
+  claim 0 <= result.y - origin.y <= options.bump_range
+
   bounds = bounds_of(lay_out(loose, origin, options.style))
   obstacles = lay_out_stacks(stacks, options.style).flat_map(block => block.body)
-  corner = set_aside(bounds, obstacles, options.bump_gap, options.bump_range)
+  corner = origin.plus(set_aside(bounds, obstacles, options.bump_gap, options.bump_range))
   stacks.push(Stack(corner, loose))
   corner
 }

@@ -14,6 +14,7 @@ pub fn choose(
   margin: Length,
 ) -> Size? {
   require if current is some(i) { i < targets.size }
+  claim is_right_choice(targets, corner, current, result, reach, margin)
 
   (nearest, nearest_squared) = try find_nearest(targets, corner, reach)
   kept = current else return nearest
@@ -21,10 +22,65 @@ pub fn choose(
   if is_clearly_closer(nearest_squared, kept_squared, margin) { nearest } else { kept }
 }
 
+pub spec fn is_right_choice(
+  targets: [Target],
+  corner: Point,
+  current: Size?,
+  chosen: Size?,
+  reach: Int,
+  margin: Int,
+) -> Bool {
+  i = chosen else return every target in targets { square(target.point, corner) > reach * reach }
+  if i >= targets.size { return false }
+
+  squared = square(targets[i].point, corner)
+  if squared > reach * reach { return false }
+
+  // The current one is only kept if no other is clearly closer.
+  if chosen == current {
+    return every other in targets { not leads_by(margin, square(other.point, corner), squared) }
+  }
+
+  // A new one is the nearest of all, and the old one was out of reach or clearly farther.
+  is_nearest = every other in targets { squared <= square(other.point, corner) }
+  was = current else return is_nearest
+  if was >= targets.size { return false }
+
+  old_squared = square(targets[was].point, corner)
+  is_nearest and (old_squared > reach * reach or leads_by(margin, squared, old_squared))
+}
+
+spec fn square(a: Point, b: Point) -> Int { (a.x - b.x) * (a.x - b.x) + (a.y - b.y) * (a.y - b.y) }
+
+// √near + margin < √far
+spec fn leads_by(margin: Int, near: Int, far: Int) -> Bool {
+  excess = far - near - margin * margin
+  excess > 0 and excess * excess > 4 * margin * margin * near
+}
+
+// Checks that algebra against plain distances, wherever those are whole numbers.
+pub proof fn leads_by_compares_distances(margin: Length, near: Length, far: Length) {
+  claim leads_by(margin, near * near, far * far) == (near + margin < far)
+
+  spec excess = far * far - near * near - margin * margin
+  spec tie = 2 * margin * near
+  prove (near + margin < far) == (excess > tie)
+  prove (excess > tie) == (excess > 0 and excess * excess > tie * tie)
+}
+
 // The square of a distance that's within reach. Squares are exact, where distances aren't.
 type Squared = Int where 0 <= it <= 1_000_000_000_000
 
 fn find_nearest(targets: [Target], corner: Point, reach: Length) -> (Size, Squared)? {
+  claim if result is some((i, least)) {
+    i < targets.size
+      and least == square(targets[i].point, corner)
+      and least <= reach * reach
+      and every target in targets { least <= square(target.point, corner) }
+  } else {
+    every target in targets { square(target.point, corner) > reach * reach }
+  }
+
   var nearest: (Size, Squared)? = none
   for i, target in targets {
     squared = squared_distance_within(target.point, corner, reach) else continue
@@ -37,6 +93,9 @@ fn find_nearest(targets: [Target], corner: Point, reach: Length) -> (Size, Squar
 
 // Returns none if the points are more than `reach` apart.
 fn squared_distance_within(a: Point, b: Point, reach: Length) -> Squared? {
+  claim if result is some(found) { found == square(a, b) }
+  claim (result is none) == (square(a, b) > reach * reach)
+
   Point { x, y } = a.minus(b)
   if not (-reach <= x <= reach and -reach <= y <= reach) { return none }
 
@@ -46,6 +105,8 @@ fn squared_distance_within(a: Point, b: Point, reach: Length) -> Squared? {
 
 // Says whether √near + margin < √far, by squaring both sides twice.
 fn is_clearly_closer(near: Squared, far: Squared, margin: Length) -> Bool {
+  claim result == leads_by(margin, near, far)
+
   excess = i128(far - near - margin * margin)
   excess > 0 and excess * excess > i128(4 * margin * margin) * near
 }

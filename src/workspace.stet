@@ -1,13 +1,13 @@
 // The stacks of an editor, and the calls that change them.
 
-import ./block { Block, BlockId, check_chain, ids_of }
+import ./block { Block, BlockId, check_chain, copies, ids_of }
 import ./connection { Connection }
 import ./drag { Drag, Dropped }
 import ./geometry { Extent, Point, max_coordinate }
 import ./options { Options }
 import ./problem { Problem }
 import ./scene { Scene, lay_out_stacks }
-import ./stack { Stack, lift, locate }
+import ./stack { Stack, copies_on, lift, locate }
 
 pub type Workspace {
   pub readonly options: Options,
@@ -21,6 +21,12 @@ pub type Workspace {
 
   drag: Drag?,
 }
+  // No block is there twice.
+  claim every id: BlockId { copies_on(@stacks, id) == Int(@ids.has(id)) }
+  // A drag has just the blocks that the stacks do.
+  claim if @drag is some(drag) {
+    every id: BlockId { drag.copies(id) == copies_on(@stacks, id) }
+  }
 
 pub fn Workspace.new(options: Options = Options {}) -> Workspace {
   Workspace { options, stacks: [], ids: Set(), drag: none }
@@ -28,27 +34,37 @@ pub fn Workspace.new(options: Options = Options {}) -> Workspace {
 
 // Sets down a new stack in front of the others, with its top left corner at `at`. It doesn't snap.
 pub fn Workspace.add(edit self, take blocks: List<Block>, at: Point) fails Problem {
+  claim if fails { identical(self, old self) }
+  claim if succeeds {
+    every id: BlockId {
+      copies_on(@stacks, id) == copies_on(old @stacks, id) + copies(old blocks, id)
+    }
+  }
+
   @check_idle()
   check_range(at)
   if blocks.is_empty() { fail :empty_stack }
   check_chain(blocks)
 
-  var new_ids = Set<BlockId>()
-  for id in ids_of(blocks) {
-    if @ids.has(id) or new_ids.has(id) { fail :duplicate_id(id) }
-    new_ids.add(id)
-  }
-
+  new_ids = check_unused(ids_of(blocks), @ids)
   @ids.add_all(new_ids)
   @stacks.push(Stack(at, blocks))
 }
 
 // Removes and returns a block with everything inside and below it.
 pub fn Workspace.remove(edit self, id: BlockId) -> List<Block> fails Problem {
+  claim if succeeds {
+    every each: BlockId {
+      copies_on(@stacks, each) + copies(result, each) == copies_on(old @stacks, each)
+    }
+  } else {
+    identical(self, old self)
+  }
+
   @check_idle()
   location = locate(@stacks, id)
   removed = lift(edit @stacks, location)
-  for gone in ids_of(removed) { @ids.swap_remove(gone) }
+  forget(edit @ids, ids_of(removed))
   removed
 }
 
@@ -62,6 +78,8 @@ pub fn Workspace.set_label(edit self, id: BlockId, part: Int, text: Str, extent:
 
 // Lifts a block with everything inside and below it. They keep their distance from the pointer.
 pub fn Workspace.start_drag(edit self, id: BlockId, pointer: Point) fails Problem {
+  claim identical(@stacks, old @stacks)
+
   @check_idle()
   check_range(pointer)
   @drag = Drag(@stacks, id, pointer, @options)
@@ -69,6 +87,14 @@ pub fn Workspace.start_drag(edit self, id: BlockId, pointer: Point) fails Proble
 
 // Moves the held blocks, and returns the connection that they'd join if they were dropped now.
 pub fn Workspace.drag_to(edit self, pointer: Point) -> ignorable Connection? fails Problem {
+  claim identical(@stacks, old @stacks)
+  claim if succeeds {
+    @drag is some(now)
+      and old @drag is some(before)
+      and now.follows(before, pointer, @options)
+      and result == now.connection()
+  }
+
   check_range(pointer)
   edit drag = @drag else fail :no_drag
   drag.move_to(pointer, @options)
@@ -77,6 +103,10 @@ pub fn Workspace.drag_to(edit self, pointer: Point) -> ignorable Connection? fai
 
 // Lets go of the held blocks. They join the previewed connection, or else stay where they are.
 pub fn Workspace.drop(edit self) -> ignorable Dropped fails Problem {
+  claim every id: BlockId { copies_on(@stacks, id) == copies_on(old @stacks, id) }
+  claim succeeds == (old @drag is not none) and @drag is none
+  claim if succeeds and old @drag is some(before) { result.connection == before.connection() }
+
   drag = @drag.take() else fail :no_drag
   (stacks, dropped) = drag.outcome(@options)
   @stacks = stacks
@@ -84,7 +114,11 @@ pub fn Workspace.drop(edit self) -> ignorable Dropped fails Problem {
 }
 
 // Puts the held blocks back, if there are any.
-pub fn Workspace.cancel_drag(edit self) { @drag = none }
+pub fn Workspace.cancel_drag(edit self) {
+  claim identical(self, Workspace { ..old self, drag: none })
+
+  @drag = none
+}
 
 pub fn Workspace.is_dragging(self) -> Bool { @drag is not none }
 
@@ -96,6 +130,36 @@ pub fn Workspace.scene(self) -> Scene {
 
 fn Workspace.check_idle(self) fails Problem {
   if @is_dragging() { fail :drag_in_progress }
+}
+
+// Returns the ids as a set, if none is repeated or already used.
+fn check_unused(ids: [BlockId], used: Set<BlockId>) -> Set<BlockId> fails Problem {
+  claim if succeeds {
+    every id: BlockId {
+      ids.count(each => each == id) == Int(result.has(id)) and not (result.has(id) and used.has(id))
+    }
+  }
+
+  var unused = Set<BlockId>()
+  for at, next in ids {
+    invariant every id: BlockId {
+      ids[..at].count(each => each == id) == Int(unused.has(id))
+        and not (unused.has(id) and used.has(id))
+    }
+
+    if used.has(next) or unused.has(next) { fail :duplicate_id(next) }
+    unused.add(next)
+  }
+
+  unused
+}
+
+fn forget(edit used: Set<BlockId>, ids: [BlockId]) {
+  claim every id: BlockId {
+    used.has(id) == ((old used).has(id) and ids.count(each => each == id) == 0)
+  }
+
+  for id in ids { used.swap_remove(id) }
 }
 
 fn check_range(point: Point) fails Problem {
