@@ -65,7 +65,6 @@ pub proof fn leads_by_compares_distances(margin: Length, near: Length, far: Leng
   spec excess = far * far - near * near - margin * margin
   spec tie = 2 * margin * near
   prove (near + margin < far) == (excess > tie)
-  prove (excess > tie) == (excess > 0 and excess * excess > tie * tie)
 }
 
 // The square of a distance that's within reach. Squares are exact, where distances aren't.

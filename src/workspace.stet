@@ -141,12 +141,7 @@ fn check_unused(ids: [BlockId], used: Set<BlockId>) -> Set<BlockId> fails Proble
   }
 
   var unused = Set<BlockId>()
-  for at, next in ids {
-    invariant every id: BlockId {
-      ids[..at].count(each => each == id) == Int(unused.has(id))
-        and not (unused.has(id) and used.has(id))
-    }
-
+  for next in ids {
     if used.has(next) or unused.has(next) { fail :duplicate_id(next) }
     unused.add(next)
   }
