@@ -13,7 +13,7 @@ data Story { title: Text, block: Block, to: Point }
 fn stories() -> List<Story> {
   [
     Story { title: "Insert", block: action(9, "beep"), to: Point { x: 22, y: 92 } },
-    Story { title: "Wrap", block: repeat(9), to: Point { x: -30, y: -12 } },
+    Story { title: "Wrap", block: repeat(9), to: Point { x: -30, y: 0 } },
     Story { title: "Rehome a value", block: plus(9), to: Point { x: 62, y: 66 } },
     Story { title: "Bump a value", block: number(9, 99), to: Point { x: 62, y: 66 } },
     Story { title: "Bump a stack", block: stop(9), to: Point { x: 22, y: 92 } },

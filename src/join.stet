@@ -39,10 +39,7 @@ pub fn join(
   var loose = cut(edit blocks, site.path, site.index)
   reattached = reattach(edit held, edit loose, connection)
   graft(edit blocks, site.path, held)
-
-  // The blocks that were already there stay still when others go on top of or around them.
-  is_on_top = site.path.is_empty() and site.index == 0
-  stacks.push(Stack(if is_on_top { target.point } else { joined.at }, blocks))
+  stacks.push(Stack(target.new_corner else joined.at, blocks))
 
   first = loose.first() else return reattached
   id = first.id

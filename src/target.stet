@@ -13,6 +13,10 @@ pub data Target {
 
   // Where the held blocks' top left corner is when they line up with the connection exactly.
   point: Point,
+
+  // Where the joined stack's corner moves to, if the held blocks go on top of it or around it. That
+  // keeps the blocks that were already there still.
+  new_corner: Point? = none,
 }
 
 // What matters about the held blocks when looking for connections.
@@ -21,18 +25,18 @@ data Plug {
   last: Form,
   bounds: Rect,
 
-  // The first block's empty mouths, and how far each one's corner is from the block's.
-  empty_mouths: List<(Size, Point)>,
+  // The first block's empty mouths, relative to its corner.
+  empty_mouths: List<(Size, Rect)>,
 }
 
 fn Plug.new(held: [Block], style: Style) -> Plug {
   require not held.is_empty()
 
   placed = lay_out(held, Point { x: 0, y: 0 }, style)
-  var empty_mouths = List<(Size, Point)>()
+  var empty_mouths = List<(Size, Rect)>()
   for i, part in held[0].shape.parts {
     if part is :mouth and held[0].contents[i].is_empty() {
-      empty_mouths.push((i, placed[0].parts[i].corner()))
+      empty_mouths.push((i, placed[0].parts[i]))
     }
   }
 
@@ -64,19 +68,21 @@ fn add_targets(edit targets: List<Target>, block: Placed, starts_stack: Bool, pl
   Point { x, y } = block.bounds.corner()
 
   if starts_stack and plug.last.joins_below() and block.shape.form.joins_above() {
-    targets.push(Target {
-      connection: :above(block.id),
-      point: Point { x, y: y - plug.bounds.height },
-    })
+    point = Point { x, y: y - plug.bounds.height }
+    targets.push(Target { connection: :above(block.id), point, new_corner: point })
   }
 
   // A hat can wrap a whole stack, but can't take the place of a block that hangs from another.
   can_take_place = plug.first.joins_above() or (starts_stack and plug.first is :hat)
   if can_take_place and block.shape.form.joins_above() {
-    for (mouth, offset) in plug.empty_mouths {
+    for (mouth, rect) in plug.empty_mouths {
+      // The target is half a mouth lower than where the corners meet. Otherwise, wrapping a loop's
+      // contents would be at the very same point as going above that loop, and hide it.
+      corner = Point { x: x - rect.x, y: y - rect.y }
       targets.push(Target {
         connection: :around(block.id, mouth),
-        point: Point { x, y }.minus(offset),
+        point: Point { ..corner, y: corner.y + rect.height / 2 },
+        new_corner: if starts_stack { corner } else { none },
       })
     }
   }

@@ -92,7 +92,7 @@ pub fn Model.offers(self, held: BlockId, resting: Scene, lifted: Scene) -> Map<C
         and @fits(block.id, :in_part(held, part))
         and @fits(held, @links[block.id])
       if can_wrap {
-        offers[:around(block.id, part)] = Point { x: x - rect.x, y: y - rect.y }
+        offers[:around(block.id, part)] = Point { x: x - rect.x, y: y - rect.y + rect.height / 2 }
       }
     }
   }

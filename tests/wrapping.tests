@@ -15,6 +15,12 @@ test "in the middle of a stack, lining up the mouth wraps and lining up the top 
   expect outlines(after_drop(resting, [repeat(9)], at(0, 80)).0) == ["1 2 9() 3 4"]
 }
 
+test "a loop can go just above another loop, or around that one's contents" {
+  resting = [start(1), repeat(2).holding(1, [step(3)])]
+  expect outlines(after_drop(resting, [repeat(9)], at(0, 40)).0) == ["1 9() 2(3)"]
+  expect outlines(after_drop(resting, [repeat(9)], at(0, 52)).0) == ["1 2(9(3))"]
+}
+
 test "blocks in a mouth can be wrapped, by a cap too" {
   resting = [repeat(1).holding(1, [step(2)]), step(3)]
   expect outlines(after_drop(resting, [forever(9)], at(0, 0)).0) == ["1(9(2)) 3"]
@@ -32,7 +38,7 @@ test "a hat isn't wrapped, and only wraps a whole stack" {
 
   define = make(9, :hat, [label(60), :mouth])
   expect outlines(after_drop([step(1), step(2)], [define], at(-16, -40)).0) == ["9(1 2)"]
-  expect outlines(after_drop([step(1), step(2)], [define], at(-16, 0)).0) == ["1 2", "9()"]
+  expect outlines(after_drop([step(1), step(2)], [define], at(-16, 12)).0) == ["1 2", "9()"]
 }
 
 test "a value with a mouth doesn't wrap, but commands can be dropped in it" {
