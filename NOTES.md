@@ -16,3 +16,23 @@
 5. The preview only changes when another connection is clearly closer, or it goes out of reach.
 6. Letting go does just what the preview showed.
 7. Canceling a drag leaves everything as it was.
+
+## Other rules
+- A value lines up with a socket by the middle of its left edge, and a command by its top left
+  corner. To go above a stack, the bottom of the held blocks lines up with its top.
+- Any empty mouth of the first held block can wrap a block and all below it. It lines up half a mouth
+  below that block's corner. A hat only wraps a whole stack, and a value never wraps.
+- Distances are measured as if there were no marker. Of two equally near connections, the one that's
+  drawn later wins. A connection that's hidden behind another stack is still offered.
+- A drag starts by previewing the connection that the block had, measured from where the block was.
+  So a click changes no connection.
+- A displaced command goes below the last dropped block. If that's a cap, it goes in the cap's first
+  empty mouth. A displaced value goes in the first empty socket that takes it, in reading order,
+  anywhere in the dropped expression. Failing those, it's bumped.
+- A bumped stack slides right or down, whichever is shorter, until it's `bump_gap` clear of every
+  block. If that's farther than `bump_range`, it only moves by the gap.
+- A stack stays still when blocks go on top of it or around it.
+- The stack that's dropped or joined comes to the front, and a bumped one goes in front of that.
+- Types match by their exact names, with no subtypes. A socket that lists none takes nothing.
+- There's one drag at a time. During it, adding, removing and changing a label are refused.
+- A stack that's added doesn't snap, and an id that's already on the workspace is refused.

@@ -1,3 +1,80 @@
 # snap_blocks
 
-Runs the dragging of interlocking command and value blocks, for visual programming editors.
+Runs the dragging of interlocking command and value blocks, for visual programming editors. You
+define the shapes and pass in the drags. It lifts a block with everything below it, previews the
+nearest connection that fits, and on a drop reattaches or bumps aside whatever was there. It returns
+the block trees, their rectangles and the insertion marker, and leaves the drawing to you.
+
+Add it with `stet add DIR blocks/snap_blocks`, where DIR is this folder.
+
+```stet
+import blocks/snap_blocks { Block, Extent, Point, Shape, Workspace }
+
+fn main() {
+  word = Extent { width: 40, height: 16 }
+  move = Shape {
+    name: "move",
+    form: :command,
+    parts: [:label("move", word), :socket(:one_of(["number"]))],
+  }
+
+  ten = Shape { name: "number", form: :value("number"), parts: [:label("10", word)] }
+
+  // You choose the ids. Block 1 starts with block 2 in its socket, which is its part 1.
+  var space = Workspace()
+  space.add([Block(1, move).holding(1, [Block(2, ten)])], Point { x: 0, y: 0 })
+  space.add([Block(3, ten)], Point { x: 300, y: 0 })
+
+  pressed = Point { x: 305, y: 5 }
+  if space.scene().block_at(pressed) is some(id) {
+    space.start_drag(id, pressed)
+    space.drag_to(Point { x: 62, y: 15 })
+    if space.scene().marker is some(marker) { Console.print("{marker.connection}") }
+    if space.drop().displaced is some(other) { Console.print("{other.block} is {other.fate}") }
+  }
+}
+```
+
+That prints `inside(1, 1)` and `2 is bumped(Point { x: 54, y: 56 })`. demo/ is a longer program,
+which prints an SVG picture of five drags. Build it with `stet build demo/main.stet -o tmp/demo`, and
+run `tmp/demo > tmp/drags.svg`.
+
+## Calls
+A shape's form is `:hat`, `:command`, `:cap` or `:value(type)`. Its parts are labels, sockets that
+hold one value, mouths that hold a stack, and line breaks.
+
+| On a Workspace | What it does |
+|-|-|
+| `Workspace(options)` | Makes an empty one. src/options.stet has the options and their defaults. |
+| `add(blocks, at)`, `remove(id)` | Adds a stack, or takes out a block with all inside and below it. |
+| `set_label(id, part, text, extent)` | Changes one block's label. |
+| `start_drag(id, pointer)` | Lifts a block with all inside and below it. |
+| `drag_to(pointer)` | Returns the previewed connection: `:below`, `:above`, `:inside`, `:around` or none. |
+| `drop()` | Returns the connection that was made, and the fate of the displaced block. |
+| `cancel_drag()` | Puts the blocks back. To throw them away, follow it with `remove`. |
+| `stacks` | The block trees. They don't change until the drop, so they're always safe to save. |
+| `scene()` | The rectangles in drawing order, and the marker. A block's role is `:resting`, `:held` or `:marker`. |
+
+A call that's refused fails with a `Problem`. A Workspace is a plain value, so for undo, keep a copy.
+
+Units are whole numbers, with lengths up to a million and coordinates up to ±1 billion. With 100,000
+blocks, a move takes about 0.15 ms, and a lift, a scene or a drop 10 to 80 ms. Nesting is handled by
+recursion. 30,000 levels have worked in a native build, but a browser's stack holds only hundreds.
+
+## What's proved
+- No tree has a value in a socket of the wrong type, or blocks joined where their shapes don't fit.
+  That fit is checked on every join, which would panic rather than break it. That only fitting
+  connections are offered, so it never does, is tested.
+- Each block is on the workspace exactly once, and a drop has the same blocks after it as before.
+  A cycle can't be written down at all, since each block owns what's inside it.
+- Among the connections on offer, the preview changes only when it goes out of `reach` or another is
+  closer by more than `switch_margin`. Then it does change, to the nearest in reach if there is one.
+  Which connections are offered, and where they are, is only tested.
+- A bumped stack is set down at most `bump_range` to the right of and below the point that it's
+  bumped from. That this point is where it was, and that it lands clear of others if there's
+  room, are only tested.
+- Starting, moving and canceling a drag leave the trees as they were.
+
+The proofs are about calls that return, and don't rule out a panic. The layout, where displaced blocks
+are reattached, and that a drop does just what the marker showed are only tested, by examples and by
+comparing random sessions with a plain model.
