@@ -84,3 +84,15 @@ test "a click changes no connection, and moves nothing" {
   expect space.drop().displaced is none
   expect space.stacks.size == 2 and before.all(stack => space.stacks.has(stack))
 }
+
+test "a drop moves neither the stack that it joins nor any other, and keeps the others in order" {
+  var space = workspace_of([[step(1)], [step(2), step(9)]])
+  space.add([step(3)], at(300, 500))
+  space.add([step(4)], at(-700, 200))
+
+  grab(edit space, 9)
+  space.drag_to(at(305, 545))
+  space.drop()
+  expect outlines(space) == ["1", "2", "4", "3 9"]
+  expect space.stacks.map(stack => stack.at) == [at(0, 0), at(1000, 0), at(-700, 200), at(300, 500)]
+}

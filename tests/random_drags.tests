@@ -7,6 +7,7 @@ import ./kit {
   step, stop, truth,
 }
 import ./model { model_of }
+import ./placement { check_stacks }
 
 const block_count = 20
 
@@ -84,6 +85,7 @@ fn drag_at_random(edit space: Workspace, edit rng: random.Rng) -> Dropped {
   expect model_of(space.stacks) == model and model.everything_fits()
   expect previewed is not none or corner_of(space, held) == corner
   check_as_shown(shown, space.scene(), dropped)
+  check_stacks(rest, space, held, dropped)
 
   if dropped.displaced is some(other) {
     match other.fate {
