@@ -1,4 +1,4 @@
-import snap_blocks { Displaced }
+import snap_blocks { Displaced, Options, Workspace }
 import ./kit {
   after_drop, at, corner_of, forever, grab, move, number, outlines, plus, say, truth, repeat, start,
   step, stop, workspace_of,
@@ -73,6 +73,18 @@ test "a bumped block keeps clear of other stacks too" {
   space.drag_to(at(0, 40))
   expect space.drop().displaced == Displaced { block: 2, fate: :bumped(at(112, 40)) }
   expect outlines(space) == ["3", "1 9", "2"]
+}
+
+test "all of a bumped stack keeps the caller's gap, even from a stack at the back" {
+  var space = Workspace(Options { bump_gap: 5 })
+  space.add([step(4)], at(0, 169))  // Block 3 would end 4 units above this, if it slid downward.
+  space.add([step(5)], at(1000, 0))
+  space.add([start(1), step(2), step(3)], at(0, 0))
+  space.add([stop(9)], at(2000, 0))
+
+  grab(edit space, 9)
+  space.drag_to(at(0, 40))
+  expect space.drop().displaced == Displaced { block: 2, fate: :bumped(at(101, 40)) }
 }
 
 test "a click changes no connection, and moves nothing" {

@@ -1,8 +1,8 @@
 // Plain checks of where a drop leaves each stack. In each, `rest` is the workspace as it was
 // without the held blocks, and `after` is the workspace once they've been dropped.
 
-import snap_blocks { Block, BlockId, Dropped, Workspace }
-import ./kit { corner_of }
+import snap_blocks { Block, BlockId, Dropped, Rect, Workspace }
+import ./kit { at, corner_of }
 
 fn contains(blocks: [Block], id: BlockId) -> Bool {
   blocks.any(block => block.id == id or block.contents.any(inside => contains(inside, id)))
@@ -24,4 +24,33 @@ pub fn check_stacks(rest: Workspace, after: Workspace, held: BlockId, dropped: D
   expect after.stacks.size == untouched.size + 1 + Int(is_bumped)
   expect after.stacks[..untouched.size] == untouched
   expect contains(after.stacks[untouched.size].blocks, held)
+}
+
+// Finds where the bumped stack belongs by trying every distance in turn.
+pub fn check_bump(rest: Workspace, after: Workspace, bumped: BlockId) {
+  origin = corner_of(rest, bumped)
+  var others = copy after, alone = Workspace(after.options)
+  alone.add(others.remove(bumped), at(0, 0))
+
+  var width = 0, height = 0
+  for block in alone.scene().blocks {
+    width = max(width, block.bounds.right())
+    height = max(height, block.bounds.bottom())
+  }
+
+  gap = after.options.bump_gap
+  range = after.options.bump_range
+  room = Rect {
+    x: origin.x - gap,
+    y: origin.y - gap,
+    width: width + 2 * gap,
+    height: height + 2 * gap,
+  }
+
+  strips = others.scene().blocks.flat_map(block => block.body)
+
+  slides =
+    List.filled_by(2 * (range + 1), i => if i % 2 == 0 { at(i / 2, 0) } else { at(0, i / 2) })
+  clear = slides.first_where(slide => not strips.any(strip => strip.overlaps(room.moved_by(slide))))
+  expect corner_of(after, bumped).minus(origin) == (clear else at(min(gap, range), min(gap, range)))
 }

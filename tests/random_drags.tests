@@ -7,7 +7,7 @@ import ./kit {
   step, stop, truth,
 }
 import ./model { model_of }
-import ./placement { check_stacks }
+import ./placement { check_bump, check_stacks }
 
 const block_count = 20
 
@@ -94,6 +94,7 @@ fn drag_at_random(edit space: Workspace, edit rng: random.Rng) -> Dropped {
         expect corner_of(space, other.block) == point
         slide = point.minus(corner_of(rest, other.block))
         expect 0 <= slide.x <= space.options.bump_range and 0 <= slide.y <= space.options.bump_range
+        check_bump(rest, space, other.block)
       }
     }
   }
@@ -110,9 +111,16 @@ fn check_as_shown(shown: Scene, after: Scene, dropped: Dropped) {
     == after.blocks.map(block => (block.id, block.bounds))
 }
 
-test "random drags agree with the model" (seed: u64, reach: u8, switch_margin: u8, bump_range: u8) {
+test "random drags agree with the model" (
+  seed: u64,
+  reach: u8,
+  switch_margin: u8,
+  bump_gap: u8,
+  bump_range: u8,
+) {
   var rng = random.new(seed)
-  var space = scattered_blocks(edit rng, Options { reach, switch_margin, bump_range })
+  var space =
+    scattered_blocks(edit rng, Options { reach, switch_margin, bump_gap: bump_gap / 4, bump_range })
   for _ in 0..25 { _ = drag_at_random(edit space, edit rng) }
 }
 
