@@ -1,6 +1,4 @@
-import /tests/kit { at }
-
-fn rect(x: Int, y: Int, width: Int, height: Int) -> Rect { Rect { x, y, width, height } }
+import /tests/kit { at, rect }
 
 test "a block takes the shorter way out" {
   expect set_aside(rect(0, 0, 10, 10), [rect(0, 0, 20, 90)], 5, 100) == at(25, 0)

@@ -1,8 +1,6 @@
-import /tests/kit { if_else, label, make, move, number, plus, repeat, step }
+import /tests/kit { if_else, label, make, move, number, plus, rect, repeat, step }
 import ./geometry { Extent }
 import ./shape { Form }
-
-fn rect(x: Int, y: Int, width: Int, height: Int) -> Rect { Rect { x, y, width, height } }
 
 fn at_origin(blocks: [Block]) -> List<Placed> { lay_out(blocks, Point { x: 0, y: 0 }, Style {}) }
 

@@ -1,6 +1,8 @@
 // The blocks that the tests play with.
 
-import snap_blocks { Block, BlockId, Displaced, Extent, Form, Part, Point, Shape, Workspace }
+import snap_blocks {
+  Block, BlockId, Displaced, Extent, Form, Options, Part, Point, Rect, Shape, Workspace,
+}
 
 pub fn label(width: u8) -> Part { :label("", Extent { width, height: 16 }) }
 
@@ -55,9 +57,11 @@ pub fn outlines(space: Workspace) -> List<Text> { space.stacks.map(stack => outl
 
 pub fn at(x: Int, y: Int) -> Point { Point { x, y } }
 
+pub fn rect(x: Int, y: Int, width: Int, height: Int) -> Rect { Rect { x, y, width, height } }
+
 // Returns a workspace whose stacks are 1,000 units apart along the x axis, starting at the origin.
-pub fn workspace_of(stacks: [List<Block>]) -> Workspace {
-  var space = Workspace()
+pub fn workspace_of(stacks: [List<Block>], options: Options = Options {}) -> Workspace {
+  var space = Workspace(options)
   for i, blocks in stacks { space.add(blocks, at(1000 * i, 0)) }
   space
 }

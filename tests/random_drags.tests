@@ -1,7 +1,7 @@
 // Plays long sessions of drags, and compares every preview and drop with the model.
 
 import random
-import snap_blocks { BlockId, Connection, Dropped, Options, Point, Scene, Workspace }
+import snap_blocks { BlockId, Connection, Dropped, Options, Point, Scene, Style, Workspace }
 import ./kit {
   at, corner_of, forever, if_else, label, make, move, number, plus, repeat, say, socket, start,
   step, stop, truth,
@@ -121,6 +121,12 @@ test "random drags agree with the model" (
   var rng = random.new(seed)
   var space =
     scattered_blocks(edit rng, Options { reach, switch_margin, bump_gap: bump_gap / 4, bump_range })
+  for _ in 0..25 { _ = drag_at_random(edit space, edit rng) }
+}
+
+test "random drags agree with the model in any style" (seed: u64, style: Style) {
+  var rng = random.new(seed)
+  var space = scattered_blocks(edit rng, Options { style })
   for _ in 0..25 { _ = drag_at_random(edit space, edit rng) }
 }
 
