@@ -208,6 +208,7 @@ pub fn set_label(
   extent: Extent,
 ) fails Problem {
   claim every id: BlockId { copies(blocks, id) == copies(old blocks, id) }
+  claim if fails { identical(blocks, old blocks) }
   claim blocks.size == (old blocks).size
   claim every i in 0..blocks.size { blocks[i].shape.form == (old blocks)[i].shape.form }
 

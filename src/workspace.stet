@@ -27,6 +27,10 @@ pub type Workspace {
   claim if @drag is some(drag) {
     every id: BlockId { drag.copies(id) == copies_on(@stacks, id) }
   }
+  // A call that fails changes nothing.
+  claim every pub method {
+    if fails { identical(self, old self) }
+  }
 
 pub fn Workspace.new(options: Options = Options {}) -> Workspace {
   Workspace { options, stacks: [], ids: Set(), drag: none }
@@ -34,7 +38,6 @@ pub fn Workspace.new(options: Options = Options {}) -> Workspace {
 
 // Sets down a new stack in front of the others, with its top left corner at `at`. It doesn't snap.
 pub fn Workspace.add(edit self, take blocks: List<Block>, at: Point) fails Problem {
-  claim if fails { identical(self, old self) }
   claim if succeeds {
     every id: BlockId {
       copies_on(@stacks, id) == copies_on(old @stacks, id) + copies(old blocks, id)
@@ -57,8 +60,6 @@ pub fn Workspace.remove(edit self, id: BlockId) -> List<Block> fails Problem {
     every each: BlockId {
       copies_on(@stacks, each) + copies(result, each) == copies_on(old @stacks, each)
     }
-  } else {
-    identical(self, old self)
   }
 
   @check_idle()
