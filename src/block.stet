@@ -42,17 +42,28 @@ pub spec fn is_chain(blocks: [Block]) -> Bool {
   }
 }
 
-// How many blocks have this id, among these and all those inside them.
-pub spec fn copies(blocks: [Block], id: BlockId) -> Int {
-  claim result >= 0
+// Which blocks to count. A shape includes the text and the size of each label.
+pub type Pattern = with_id(BlockId) | with_id_and_shape(BlockId, Frozen<Shape>)
 
-  blocks.sum(block => copies_in(block, id))
+pub spec fn Pattern.matches(self, block: Block) -> Bool {
+  match self {
+    :with_id(id) => block.id == id
+    :with_id_and_shape(id, shape) => block.id == id and block.shape == shape
+  }
 }
 
-spec fn copies_in(block: Block, id: BlockId) -> Int {
+// How many blocks match, among these and all those inside them.
+pub spec fn copies(blocks: [Block], pattern: Pattern) -> Int {
   claim result >= 0
 
-  Int(block.id == id) + block.contents.sum(inside => inside.sum(inner => copies_in(inner, id)))
+  blocks.sum(block => copies_in(block, pattern))
+}
+
+spec fn copies_in(block: Block, pattern: Pattern) -> Int {
+  claim result >= 0
+
+  Int(pattern.matches(block))
+    + block.contents.sum(inside => inside.sum(inner => copies_in(inner, pattern)))
 }
 
 // Says whether the two lists start with the same form of block, so that one fits wherever the other
@@ -119,7 +130,9 @@ fn search(blocks: [Block], id: BlockId, edit path: List<Step>) -> Size? {
 
 // Lists the ids of these blocks and of all those inside them.
 pub fn ids_of(blocks: [Block]) -> List<BlockId> {
-  claim every id: BlockId { result.count(each => each == id) == copies(blocks, id) }
+  claim every id: BlockId {
+    result.count(each => each == id) == copies(blocks, :with_id(id))
+  }
 
   var ids = List<BlockId>()
   collect_ids(blocks, edit ids)
@@ -128,13 +141,14 @@ pub fn ids_of(blocks: [Block]) -> List<BlockId> {
 
 fn collect_ids(blocks: [Block], edit ids: List<BlockId>) {
   claim every id: BlockId {
-    ids.count(each => each == id) == (old ids).count(each => each == id) + copies(blocks, id)
+    ids.count(each => each == id)
+      == (old ids).count(each => each == id) + copies(blocks, :with_id(id))
   }
 
   for at, block in blocks {
     invariant every id: BlockId {
       ids.count(each => each == id)
-        == (old ids).count(each => each == id) + copies(blocks[..at], id)
+        == (old ids).count(each => each == id) + copies(blocks[..at], :with_id(id))
     }
 
     ids.push(block.id)
@@ -142,7 +156,8 @@ fn collect_ids(blocks: [Block], edit ids: List<BlockId>) {
     for part, inside in block.contents {
       invariant every id: BlockId {
         ids.count(each => each == id)
-          == before.count(each => each == id) + block.contents[..part].sum(list => copies(list, id))
+          == before.count(each => each == id)
+            + block.contents[..part].sum(list => copies(list, :with_id(id)))
       }
 
       collect_ids(inside, edit ids)
@@ -152,8 +167,8 @@ fn collect_ids(blocks: [Block], edit ids: List<BlockId>) {
 
 // Removes and returns the blocks from `index` on, in the list that `path` leads to.
 pub fn cut(edit blocks: List<Block>, path: [Step], index: Size) -> List<Block> {
-  claim every id: BlockId {
-    copies(blocks, id) + copies(result, id) == copies(old blocks, id)
+  claim every pattern: Pattern {
+    copies(blocks, pattern) + copies(result, pattern) == copies(old blocks, pattern)
   }
 
   claim if is_chain(old blocks) { is_chain(blocks) and is_chain(result) }
@@ -174,8 +189,8 @@ pub fn graft(
 ) {
   require not tail.is_empty()
   proved require is_chain(blocks) and is_chain(tail)
-  claim every id: BlockId {
-    copies(blocks, id) == copies(old blocks, id) + copies(old tail, id)
+  claim every pattern: Pattern {
+    copies(blocks, pattern) == copies(old blocks, pattern) + copies(old tail, pattern)
   }
 
   claim not blocks.is_empty() and is_chain(blocks)
@@ -207,7 +222,10 @@ pub fn set_label(
   text: Str,
   extent: Extent,
 ) fails Problem {
-  claim every id: BlockId { copies(blocks, id) == copies(old blocks, id) }
+  claim every id: BlockId {
+    copies(blocks, :with_id(id)) == copies(old blocks, :with_id(id))
+  }
+
   claim if fails { identical(blocks, old blocks) }
   claim blocks.size == (old blocks).size
   claim every i in 0..blocks.size { blocks[i].shape.form == (old blocks)[i].shape.form }

@@ -1,6 +1,6 @@
 // A drag in progress. It works on its own copy of the stacks, so that giving it up undoes nothing.
 
-import ./block { Block, BlockId, copies, ids_of, is_chain }
+import ./block { Block, BlockId, Pattern, copies, ids_of, is_chain }
 import ./connection { Connection, connection_at }
 import ./geometry { Point, Rect }
 import ./join { Displaced, join }
@@ -28,8 +28,10 @@ pub type Drag {
   claim not @held.is_empty() and is_chain(@held)
   claim if @previewed is some(i) { i < @targets.size }
 
-// How many blocks have this id, whether they're held or not.
-pub spec fn Drag.copies(self, id: BlockId) -> Int { copies_on(@rest, id) + copies(@held, id) }
+// How many blocks match, whether they're held or not.
+pub spec fn Drag.copies(self, pattern: Pattern) -> Int {
+  copies_on(@rest, pattern) + copies(@held, pattern)
+}
 
 // Says whether `before` became this drag by moving to `pointer`, and choosing a preview by the
 // rule.
@@ -48,7 +50,7 @@ pub data Dropped { connection: Connection?, displaced: Displaced? }
 pub fn Drag.new(stacks: [Stack], id: BlockId, pointer: Point, options: Options) -> Drag
     fails Problem {
   claim if succeeds {
-    every each: BlockId { result.copies(each) == copies_on(stacks, each) }
+    every pattern: Pattern { result.copies(pattern) == copies_on(stacks, pattern) }
   }
 
   location = locate(stacks, id)
@@ -79,7 +81,7 @@ pub fn Drag.connection(self) -> Connection? { @targets[try @previewed].connectio
 
 // Returns the stacks as they'd be if the held blocks were dropped now.
 pub fn Drag.outcome(self, options: Options) -> (List<Stack>, Dropped) {
-  claim every id: BlockId { copies_on(result.0, id) == @copies(id) }
+  claim every pattern: Pattern { copies_on(result.0, pattern) == @copies(pattern) }
   claim result.1.connection == @connection()
 
   var stacks = copy @rest, displaced: Displaced? = none

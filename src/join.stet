@@ -1,6 +1,6 @@
 // Joins held blocks to a stack, and decides what becomes of the blocks that were in their place.
 
-import ./block { Block, BlockId, copies, cut, find, graft, is_chain }
+import ./block { Block, BlockId, Pattern, copies, cut, find, graft, is_chain }
 import ./bump { set_aside }
 import ./connection { Connection }
 import ./geometry { Point }
@@ -26,8 +26,8 @@ pub fn join(
   options: Options,
 ) -> Displaced? {
   proved require is_chain(held)
-  claim every each: BlockId {
-    copies_on(stacks, each) == copies_on(old stacks, each) + copies(old held, each)
+  claim every pattern: Pattern {
+    copies_on(stacks, pattern) == copies_on(old stacks, pattern) + copies(old held, pattern)
   }
 
   connection = target.connection
@@ -51,8 +51,9 @@ pub fn join(
 fn reattach(edit held: List<Block>, edit loose: List<Block>, connection: Connection) -> Displaced? {
   proved require is_chain(held) and is_chain(loose)
   claim is_chain(held) and is_chain(loose)
-  claim every each: BlockId {
-    copies(held, each) + copies(loose, each) == copies(old held, each) + copies(old loose, each)
+  claim every pattern: Pattern {
+    copies(held, pattern) + copies(loose, pattern)
+      == copies(old held, pattern) + copies(old loose, pattern)
   }
 
   first = try loose.first()
@@ -98,8 +99,8 @@ fn bump(
 ) -> Point {
   proved require not loose.is_empty() and is_chain(loose)
   claim stacks.size == (old stacks).size + 1 and stacks[stacks.size - 1].at == result
-  claim every id: BlockId {
-    copies_on(stacks, id) == copies_on(old stacks, id) + copies(old loose, id)
+  claim every pattern: Pattern {
+    copies_on(stacks, pattern) == copies_on(old stacks, pattern) + copies(old loose, pattern)
   }
 
   // They don't go far.

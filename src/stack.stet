@@ -1,6 +1,6 @@
 // The stacks that lie on the workspace. A list of them runs from back to front.
 
-import ./block { Block, BlockId, Site, copies, cut, find, is_chain, set_label }
+import ./block { Block, BlockId, Pattern, Site, copies, cut, find, is_chain, set_label }
 import ./geometry { Extent, Point }
 import ./layout { lay_out }
 import ./outline { Style }
@@ -18,11 +18,11 @@ internal fn Stack.new(at: Point, take blocks: List<Block>) -> Stack {
   Stack { at, blocks }
 }
 
-// How many blocks have this id, in all the stacks.
-pub spec fn copies_on(stacks: [Stack], id: BlockId) -> Int {
+// How many blocks match, in all the stacks.
+pub spec fn copies_on(stacks: [Stack], pattern: Pattern) -> Int {
   claim result >= 0
 
-  stacks.sum(stack => copies(stack.blocks, id))
+  stacks.sum(stack => copies(stack.blocks, pattern))
 }
 
 pub data Location { stack: Size, site: Site }
@@ -38,8 +38,8 @@ pub fn locate(stacks: [Stack], id: BlockId) -> Location fails Problem {
 // Removes and returns a block with everything inside and below it.
 pub fn lift(edit stacks: List<Stack>, from: Location) -> List<Block> {
   claim is_chain(result)
-  claim every id: BlockId {
-    copies_on(stacks, id) + copies(result, id) == copies_on(old stacks, id)
+  claim every pattern: Pattern {
+    copies_on(stacks, pattern) + copies(result, pattern) == copies_on(old stacks, pattern)
   }
 
   Stack { at, blocks } = take stacks.remove(from.stack)

@@ -1,6 +1,6 @@
 // The stacks of an editor, and the calls that change them.
 
-import ./block { Block, BlockId, check_chain, copies, ids_of }
+import ./block { Block, BlockId, Pattern, check_chain, copies, ids_of }
 import ./connection { Connection }
 import ./drag { Drag, Dropped }
 import ./geometry { Extent, Point, max_coordinate }
@@ -22,10 +22,10 @@ pub type Workspace {
   drag: Drag?,
 }
   // No block is there twice.
-  claim every id: BlockId { copies_on(@stacks, id) == Int(@ids.has(id)) }
-  // A drag has just the blocks that the stacks do.
+  claim every id: BlockId { copies_on(@stacks, :with_id(id)) == Int(@ids.has(id)) }
+  // A drag has just the blocks that the stacks do, with the same shapes and labels.
   claim if @drag is some(drag) {
-    every id: BlockId { drag.copies(id) == copies_on(@stacks, id) }
+    every pattern: Pattern { drag.copies(pattern) == copies_on(@stacks, pattern) }
   }
   // A call that fails changes nothing.
   claim every pub method {
@@ -39,8 +39,8 @@ pub fn Workspace.new(options: Options = Options {}) -> Workspace {
 // Sets down a new stack in front of the others, with its top left corner at `at`. It doesn't snap.
 pub fn Workspace.add(edit self, take blocks: List<Block>, at: Point) fails Problem {
   claim if succeeds {
-    every id: BlockId {
-      copies_on(@stacks, id) == copies_on(old @stacks, id) + copies(old blocks, id)
+    every pattern: Pattern {
+      copies_on(@stacks, pattern) == copies_on(old @stacks, pattern) + copies(old blocks, pattern)
     }
   }
 
@@ -57,8 +57,8 @@ pub fn Workspace.add(edit self, take blocks: List<Block>, at: Point) fails Probl
 // Removes and returns a block with everything inside and below it.
 pub fn Workspace.remove(edit self, id: BlockId) -> List<Block> fails Problem {
   claim if succeeds {
-    every each: BlockId {
-      copies_on(@stacks, each) + copies(result, each) == copies_on(old @stacks, each)
+    every pattern: Pattern {
+      copies_on(@stacks, pattern) + copies(result, pattern) == copies_on(old @stacks, pattern)
     }
   }
 
@@ -104,7 +104,10 @@ pub fn Workspace.drag_to(edit self, pointer: Point) -> ignorable Connection? fai
 
 // Lets go of the held blocks. They join the previewed connection, or else stay where they are.
 pub fn Workspace.drop(edit self) -> ignorable Dropped fails Problem {
-  claim every id: BlockId { copies_on(@stacks, id) == copies_on(old @stacks, id) }
+  claim every pattern: Pattern {
+    copies_on(@stacks, pattern) == copies_on(old @stacks, pattern)
+  }
+
   claim succeeds == (old @drag is not none) and @drag is none
   claim if succeeds and old @drag is some(before) { result.connection == before.connection() }
 

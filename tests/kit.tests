@@ -4,12 +4,12 @@ import snap_blocks {
   Block, BlockId, Displaced, Extent, Form, Options, Part, Point, Rect, Shape, Workspace,
 }
 
-pub fn label(width: u8) -> Part { :label("", Extent { width, height: 16 }) }
+pub fn label(width: u8) -> Part { :label("{width} wide", Extent { width, height: 16 }) }
 
 pub fn socket(type_name: Str) -> Part { :socket(:one_of([type_name])) }
 
 pub fn make(id: BlockId, take form: Form, take parts: List<Part>) -> Block {
-  Block(id, Shape { name: "", form, parts })
+  Block(id, Shape { name: "shape {id}", form, parts })
 }
 
 pub fn start(id: BlockId) -> Block { make(id, :hat, [label(80)]) }

@@ -16,7 +16,12 @@ pub fn model_of(stacks: [Stack]) -> Model {
 fn Model.read_blocks(edit self, blocks: [Block], first_link: Link) {
   for i, block in blocks {
     if @links.has(block.id) { panic("block {block.id} is there twice") }
-    @shapes[block.id] = Shape { name: "", form: block.shape.form, parts: block.shape.parts }
+    @shapes[block.id] = Shape {
+      name: block.shape.name,
+      form: block.shape.form,
+      parts: block.shape.parts,
+    }
+
     @links[block.id] = if i == 0 { first_link } else { :under(blocks[i - 1].id) }
     for part, inside in block.contents { @read_blocks(inside, :in_part(block.id, part)) }
   }
