@@ -66,6 +66,13 @@ spec fn copies_in(block: Block, pattern: Pattern) -> Int {
     + block.contents.sum(inside => inside.sum(inner => copies_in(inner, pattern)))
 }
 
+// Says whether `tail` is one of these blocks, at any depth, with everything inside and below it.
+pub spec fn has_tail(blocks: [Block], tail: [Block]) -> Bool {
+  any i, block in blocks {
+    blocks[i..] == tail or any inside in block.contents { has_tail(inside, tail) }
+  }
+}
+
 // Says whether the two lists start with the same form of block, so that one fits wherever the other
 // does.
 spec fn starts_alike(a: [Block], b: [Block]) -> Bool {
@@ -106,7 +113,21 @@ pub data Step { block: Size, part: Size }
 // A position in the list of blocks that `path` leads to.
 pub data Site { path: List<Step>, index: Size }
 
+// The list that `path` leads to, which is empty if it leads nowhere.
+pub spec fn list_at(blocks: [Block], path: [Step]) -> [Block] {
+  [step, ..] = path else return blocks
+  if step.block >= blocks.size or step.part >= blocks[step.block].contents.size { return [] }
+  list_at(blocks[step.block].contents[step.part], path[1..])
+}
+
+pub spec fn block_at(blocks: [Block], site: Site) -> Block? {
+  list_at(blocks, site.path).get(site.index)
+}
+
 pub fn find(blocks: [Block], id: BlockId) -> Site? {
+  claim (result is none) == (copies(blocks, :with_id(id)) == 0)
+  claim if result is some(site) { block_at(blocks, site)?.id == id }
+
   var path = List<Step>()
   index = try search(blocks, id, edit path)
   path.reverse()
@@ -115,10 +136,23 @@ pub fn find(blocks: [Block], id: BlockId) -> Site? {
 
 // Returns the block's index in its own list, and adds the steps to that list, innermost first.
 fn search(blocks: [Block], id: BlockId, edit path: List<Step>) -> Size? {
+  proved require path.is_empty()
+  claim (result is none) == (copies(blocks, :with_id(id)) == 0)
+  claim if result is some(found) {
+    list_at(blocks, path.reversed()).get(found)?.id == id
+  } else {
+    path.is_empty()
+  }
+
   for index, block in blocks {
+    invariant path.is_empty() and copies(blocks[..index], :with_id(id)) == 0
+
     if block.id == id { return index }
 
     for part, inside in block.contents {
+      invariant path.is_empty()
+      invariant block.contents[..part].sum(list => copies(list, :with_id(id))) == 0
+
       found = search(inside, id, edit path) else continue
       path.push(Step { block: index, part })
       return found
@@ -171,6 +205,8 @@ pub fn cut(edit blocks: List<Block>, path: [Step], index: Size) -> List<Block> {
     copies(blocks, pattern) + copies(result, pattern) == copies(old blocks, pattern)
   }
 
+  claim result == list_at(old blocks, path)[index..]
+  claim result.is_empty() or has_tail(old blocks, result)
   claim if is_chain(old blocks) { is_chain(blocks) and is_chain(result) }
   claim blocks.size <= (old blocks).size
   claim blocks.is_empty() or starts_alike(blocks, old blocks)

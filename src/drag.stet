@@ -9,12 +9,12 @@ import ./options { Options }
 import ./problem { Problem }
 import ./scene { Marker, Scene, lay_out_stacks }
 import ./snap { choose, is_right_choice }
-import ./stack { Stack, copies_on, lift, locate }
+import ./stack { Stack, copies_on, is_lifted_from, lift, locate }
 import ./target { Target, find_targets }
 
 pub type Drag {
   // The blocks that were lifted, and those that were left.
-  held: List<Block>,
+  pub readonly held: List<Block>,
   rest: List<Stack>,
 
   // Where the top left corner of the held blocks is, and how far that is from the pointer.
@@ -49,6 +49,8 @@ pub data Dropped { connection: Connection?, displaced: Displaced? }
 
 pub fn Drag.new(stacks: [Stack], id: BlockId, pointer: Point, options: Options) -> Drag
     fails Problem {
+  claim succeeds == (copies_on(stacks, :with_id(id)) > 0)
+  claim if succeeds { is_lifted_from(result.held, stacks, id) }
   claim if succeeds {
     every pattern: Pattern { result.copies(pattern) == copies_on(stacks, pattern) }
   }

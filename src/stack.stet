@@ -1,6 +1,8 @@
 // The stacks that lie on the workspace. A list of them runs from back to front.
 
-import ./block { Block, BlockId, Pattern, Site, copies, cut, find, is_chain, set_label }
+import ./block {
+  Block, BlockId, Pattern, Site, block_at, copies, cut, find, has_tail, is_chain, set_label,
+}
 import ./geometry { Extent, Point }
 import ./layout { lay_out }
 import ./outline { Style }
@@ -27,7 +29,20 @@ pub spec fn copies_on(stacks: [Stack], pattern: Pattern) -> Int {
 
 pub data Location { stack: Size, site: Site }
 
+pub spec fn Location.block(self, stacks: [Stack]) -> Block? {
+  if @stack < stacks.size { block_at(stacks[@stack].blocks, @site) } else { none }
+}
+
+// Says whether `blocks` are the block with this id and everything inside and below it, just as they
+// are in the stacks.
+pub spec fn is_lifted_from(blocks: [Block], stacks: [Stack], id: BlockId) -> Bool {
+  blocks.first()?.id == id and any stack in stacks { has_tail(stack.blocks, blocks) }
+}
+
 pub fn locate(stacks: [Stack], id: BlockId) -> Location fails Problem {
+  claim succeeds == (copies_on(stacks, :with_id(id)) > 0)
+  claim if succeeds { result.block(stacks)?.id == id }
+
   for index, stack in stacks {
     if find(stack.blocks, id) is some(site) { return Location { stack: index, site } }
   }
@@ -38,6 +53,7 @@ pub fn locate(stacks: [Stack], id: BlockId) -> Location fails Problem {
 // Removes and returns a block with everything inside and below it.
 pub fn lift(edit stacks: List<Stack>, from: Location) -> List<Block> {
   claim is_chain(result)
+  claim if from.block(old stacks) is some(block) { is_lifted_from(result, old stacks, block.id) }
   claim every pattern: Pattern {
     copies_on(stacks, pattern) + copies(result, pattern) == copies_on(old stacks, pattern)
   }

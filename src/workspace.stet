@@ -7,7 +7,7 @@ import ./geometry { Extent, Point, max_coordinate }
 import ./options { Options }
 import ./problem { Problem }
 import ./scene { Scene, lay_out_stacks }
-import ./stack { Stack, copies_on, lift, locate }
+import ./stack { Stack, copies_on, is_lifted_from, lift, locate }
 
 pub type Workspace {
   pub readonly options: Options,
@@ -56,6 +56,8 @@ pub fn Workspace.add(edit self, take blocks: List<Block>, at: Point) fails Probl
 
 // Removes and returns a block with everything inside and below it.
 pub fn Workspace.remove(edit self, id: BlockId) -> List<Block> fails Problem {
+  claim succeeds == (old @drag is none and (old @ids).has(id))
+  claim if succeeds { is_lifted_from(result, old @stacks, id) }
   claim if succeeds {
     every pattern: Pattern {
       copies_on(@stacks, pattern) + copies(result, pattern) == copies_on(old @stacks, pattern)
@@ -79,6 +81,11 @@ pub fn Workspace.set_label(edit self, id: BlockId, part: Int, text: Str, extent:
 
 // Lifts a block with everything inside and below it. They keep their distance from the pointer.
 pub fn Workspace.start_drag(edit self, id: BlockId, pointer: Point) fails Problem {
+  claim succeeds == (old @drag is none and @ids.has(id) and is_in_range(pointer))
+  claim if succeeds {
+    @drag is some(drag) and is_lifted_from(drag.held, @stacks, id)
+  }
+
   claim identical(@stacks, old @stacks)
 
   @check_idle()
@@ -88,6 +95,7 @@ pub fn Workspace.start_drag(edit self, id: BlockId, pointer: Point) fails Proble
 
 // Moves the held blocks, and returns the connection that they'd join if they were dropped now.
 pub fn Workspace.drag_to(edit self, pointer: Point) -> ignorable Connection? fails Problem {
+  claim succeeds == (old @drag is not none and is_in_range(pointer))
   claim identical(@stacks, old @stacks)
   claim if succeeds {
     @drag is some(now)
@@ -161,8 +169,14 @@ fn forget(edit used: Set<BlockId>, ids: [BlockId]) {
   for id in ids { used.swap_remove(id) }
 }
 
+fn is_in_range(point: Point) -> Bool {
+  // This is the range that README.md promises.
+  claim result
+    == (max(point.x, -point.x) <= 1_000_000_000 and max(point.y, -point.y) <= 1_000_000_000)
+
+  -max_coordinate <= point.x <= max_coordinate and -max_coordinate <= point.y <= max_coordinate
+}
+
 fn check_range(point: Point) fails Problem {
-  is_in_range =
-    -max_coordinate <= point.x <= max_coordinate and -max_coordinate <= point.y <= max_coordinate
-  if not is_in_range { fail :out_of_range(point) }
+  if not is_in_range(point) { fail :out_of_range(point) }
 }
