@@ -42,6 +42,13 @@ pub spec fn is_chain(blocks: [Block]) -> Bool {
   }
 }
 
+// These blocks and all those inside them, each before the ones inside it.
+pub spec fn all_blocks(blocks: [Block]) -> [Block] { blocks.flat_map(block => all_in(block)) }
+
+pub spec fn all_in(block: Block) -> [Block] {
+  [block] + block.contents.flat_map(inside => inside.flat_map(inner => all_in(inner)))
+}
+
 // Which blocks to count. A shape includes the text and the size of each label.
 pub type Pattern = with_id(BlockId) | with_id_and_shape(BlockId, Frozen<Shape>)
 

@@ -1,6 +1,6 @@
 // Works out where every block of a stack is.
 
-import ./block { Block, BlockId }
+import ./block { Block, BlockId, all_blocks }
 import ./geometry { Point, Rect }
 import ./outline { Style, arrange }
 import ./shape { Part, Shape }
@@ -28,14 +28,24 @@ pub data Placed {
 // A part of the block at this position in the output.
 data Holder { block: Size, part: Size }
 
+// Says whether `placed` has just these blocks, in the same order.
+pub spec fn shows(placed: [Placed], blocks: [Block]) -> Bool {
+  placed.size == blocks.size
+    and every i, block in blocks { placed[i].id == block.id and placed[i].shape == block.shape }
+}
+
 // Lists the blocks of a stack whose top left corner is `at`, each before the ones inside it.
 pub fn lay_out(blocks: [Block], at: Point, style: Style) -> List<Placed> {
+  claim shows(result, all_blocks(blocks))
+
   // A part's position depends on the sizes of its neighbors, so each block is first placed relative
   // to the part that holds it. One more pass then moves it, however deeply it's nested.
   var placed = List<Placed>(), holders = List<Holder?>()
   _ = measure(blocks, none, style, edit placed, edit holders)
 
   for i, holder in holders {
+    invariant shows(placed, all_blocks(blocks))
+
     origin = if holder is some(found) { placed[found.block].parts[found.part].corner() } else { at }
     placed[i].move_by(origin)
   }
@@ -57,8 +67,15 @@ fn measure(
   edit placed: List<Placed>,
   edit holders: List<Holder?>,
 ) -> Rect {
+  spec start = (old placed).size
+
+  claim (old placed).is_prefix_of(placed) and shows(placed[start..], all_blocks(blocks))
+
   var width = 0, height = 0
-  for block in blocks {
+  for done, block in blocks {
+    invariant (old placed).is_prefix_of(placed)
+    invariant shows(placed[start..], all_blocks(blocks[..done]))
+
     position = placed.size
     placed.push(Placed {
       id: block.id,
@@ -71,7 +88,14 @@ fn measure(
     holders.push(holder)
 
     var parts = List<Rect>()
+    spec before = placed
     for part, inside in block.contents {
+      invariant before.is_prefix_of(placed)
+      invariant shows(
+        placed[before.size..],
+        block.contents[..part].flat_map(list => all_blocks(list)),
+      )
+
       parts.push(
         if inside.is_empty() {
           size_when_empty(block.shape.parts[part], style)
