@@ -20,7 +20,7 @@ pub type Block {
 Block is Equal
 
 // What may be in each kind of part. It's written out here, and shares no code with Part.admits.
-spec fn may_hold(part: Part, blocks: [Block]) -> Bool {
+pub spec fn may_hold(part: Part, blocks: [Block]) -> Bool {
   if blocks.size == 0 { return true }
 
   match part {

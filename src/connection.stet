@@ -1,6 +1,8 @@
 // The ways that held blocks can join those on the workspace.
 
-import ./block { Block, BlockId, Site, Step }
+import ./block { Block, BlockId, Site, Step, all_blocks, may_hold }
+import ./shape { Shape }
+import ./stack { Stack }
 
 pub type Connection =
   | below(BlockId)         // Between this block and whatever follows it.
@@ -14,6 +16,35 @@ pub type Connection =
 pub fn Connection.block(self) -> BlockId {
   match self {
     :below(id) | :above(id) | :inside(id, _) | :around(id, _) => id
+  }
+}
+
+// Says whether the connection is on a block in these stacks, and the held blocks fit it.
+internal spec fn Connection.is_open(self, stacks: [Stack], held: [Block]) -> Bool {
+  any stack in stacks { @is_open_among(all_blocks(stack.blocks), held) }
+}
+
+// The same, for the blocks of one stack in drawing order.
+internal spec fn Connection.is_open_among(self, blocks: [Block], held: [Block]) -> Bool {
+  any i, block in blocks {
+    block.id == @block() and @fits(block.shape, starts_stack: i == 0, held: held)
+  }
+}
+
+// The rule for what joins a block of this shape. It shares no code with the search for targets.
+internal spec fn Connection.fits(self, shape: Shape, starts_stack: Bool, held: [Block]) -> Bool {
+  first = held.first() else return false
+  last = held[held.size - 1]
+
+  match self {
+    :below(_) => shape.form is :hat | :command and first.shape.form is :command | :cap
+    :above(_) =>
+      starts_stack and last.shape.form is :hat | :command and shape.form is :command | :cap
+    :inside(_, part) => part < shape.parts.size and may_hold(shape.parts[part], held)
+    :around(_, mouth) => shape.form is :command | :cap
+      and first.shape.parts.get(mouth) is some(:mouth)
+      and first.contents[mouth].is_empty()
+      and (first.shape.form is :command | :cap or (starts_stack and first.shape.form is :hat))
   }
 }
 

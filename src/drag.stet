@@ -10,7 +10,7 @@ import ./problem { Problem }
 import ./scene { Marker, Scene, lay_out_stacks }
 import ./snap { choose, is_right_choice }
 import ./stack { Stack, copies_on, is_lifted_from, lift, locate }
-import ./target { Target, find_targets }
+import ./target { Target, find_targets, offers }
 
 pub type Drag {
   // The blocks that were lifted, and those that were left.
@@ -27,6 +27,9 @@ pub type Drag {
 }
   claim not @held.is_empty() and is_chain(@held)
   claim if @previewed is some(i) { i < @targets.size }
+  claim every connection: Connection {
+    offers(@targets, connection) == connection.is_open(@rest, @held)
+  }
 
 // How many blocks match, whether they're held or not.
 pub spec fn Drag.copies(self, pattern: Pattern) -> Int {

@@ -1,6 +1,6 @@
 // Lists the connections that the held blocks fit, and where each one is.
 
-import ./block { Block }
+import ./block { Block, all_blocks, is_chain }
 import ./connection { Connection }
 import ./geometry { Point, Rect }
 import ./layout { Placed, bounds_of, lay_out }
@@ -29,8 +29,17 @@ data Plug {
   empty_mouths: List<(Size, Rect)>,
 }
 
+spec fn Plug.describes(self, held: [Block]) -> Bool {
+  first = held.first() else return false
+  @first == first.shape.form and @last == held[held.size - 1].shape.form and every part: Size {
+    @empty_mouths.any(mouth => mouth.0 == part)
+      == (first.shape.parts.get(part) is some(:mouth) and first.contents[part].is_empty())
+  }
+}
+
 fn Plug.new(held: [Block], style: Style) -> Plug {
   require not held.is_empty()
+  claim result.describes(held)
 
   placed = lay_out(held, Point { x: 0, y: 0 }, style)
   var empty_mouths = List<(Size, Rect)>()
@@ -48,15 +57,36 @@ fn Plug.new(held: [Block], style: Style) -> Plug {
   }
 }
 
+pub spec fn offers(targets: [Target], connection: Connection) -> Bool {
+  targets.any(target => target.connection == connection)
+}
+
 // The targets are in the order that their blocks are drawn. They're measured without the insertion
 // marker, or else showing one could move its own target away.
 pub fn find_targets(stacks: [Stack], held: [Block], style: Style) -> List<Target> {
   require not held.is_empty()
+  proved require is_chain(held)
+
+  // Every connection that fits is offered, and no other.
+  claim every connection: Connection {
+    offers(result, connection) == connection.is_open(stacks, held)
+  }
 
   plug = Plug(held, style)
   var targets = List<Target>()
-  for stack in stacks {
+  for done, stack in stacks {
+    invariant every connection: Connection {
+      offers(targets, connection) == connection.is_open(stacks[..done], held)
+    }
+
+    spec earlier = targets
     for i, block in lay_out(stack.blocks, stack.at, style) {
+      invariant every connection: Connection {
+        offers(targets, connection)
+          == (offers(earlier, connection)
+            or connection.is_open_among(all_blocks(stack.blocks)[..i], held))
+      }
+
       add_targets(edit targets, block, starts_stack: i == 0, plug: plug)
     }
   }
@@ -65,6 +95,17 @@ pub fn find_targets(stacks: [Stack], held: [Block], style: Style) -> List<Target
 }
 
 fn add_targets(edit targets: List<Target>, block: Placed, starts_stack: Bool, plug: Plug) {
+  claim every held: List<Block> {
+    if plug.describes(held) and is_chain(held) {
+      every connection: Connection {
+        offers(targets, connection)
+          == (offers(old targets, connection)
+            or (connection.block() == block.id
+              and connection.fits(block.shape, starts_stack, held)))
+      }
+    }
+  }
+
   Point { x, y } = block.bounds.corner()
 
   if starts_stack and plug.last.joins_below() and block.shape.form.joins_above() {
@@ -75,7 +116,14 @@ fn add_targets(edit targets: List<Target>, block: Placed, starts_stack: Bool, pl
   // A hat can wrap a whole stack, but can't take the place of a block that hangs from another.
   can_take_place = plug.first.joins_above() or (starts_stack and plug.first is :hat)
   if can_take_place and block.shape.form.joins_above() {
-    for (mouth, rect) in plug.empty_mouths {
+    spec before_wraps = targets
+    for done, (mouth, rect) in plug.empty_mouths {
+      invariant every connection: Connection {
+        offers(targets, connection)
+          == (offers(before_wraps, connection)
+            or plug.empty_mouths[..done].any(each => connection == :around(block.id, each.0)))
+      }
+
       // The target is half a mouth lower than where the corners meet. Otherwise, wrapping a loop's
       // contents would be at the very same point as going above that loop, and hide it.
       corner = Point { x: x - rect.x, y: y - rect.y }
@@ -87,7 +135,17 @@ fn add_targets(edit targets: List<Target>, block: Placed, starts_stack: Bool, pl
     }
   }
 
+  spec before_parts = targets
   for i, part in block.shape.parts {
+    invariant every connection: Connection {
+      offers(targets, connection)
+        == (offers(before_parts, connection)
+          or (connection is :inside(id, n)
+            and id == block.id
+            and n < i
+            and block.shape.parts[n].admits(plug.first)))
+    }
+
     if not part.admits(plug.first) { continue }
 
     // A value lines up by the middle of its left edge, since it needn't be as tall as the socket.
