@@ -66,7 +66,7 @@ pub spec fn copies(blocks: [Block], pattern: Pattern) -> Int {
   blocks.sum(block => copies_in(block, pattern))
 }
 
-spec fn copies_in(block: Block, pattern: Pattern) -> Int {
+pub spec fn copies_in(block: Block, pattern: Pattern) -> Int {
   claim result >= 0
 
   Int(pattern.matches(block))
@@ -129,6 +129,25 @@ pub spec fn list_at(blocks: [Block], path: [Step]) -> [Block] {
 
 pub spec fn block_at(blocks: [Block], site: Site) -> Block? {
   list_at(blocks, site.path).get(site.index)
+}
+
+// Says whether a block of this form may follow the first `index` blocks of the list that `path`
+// leads to. `holder` is the part that `blocks` are in, if any.
+pub spec fn may_go_at(
+  blocks: [Block],
+  path: [Step],
+  index: Int,
+  form: Form,
+  holder: Part?,
+) -> Bool {
+  if path is [step, ..] {
+    block = blocks.get(step.block) else return false
+    return step.part < block.contents.size
+      and may_go_at(block.contents[step.part], path[1..], index, form, block.shape.parts[step.part])
+  }
+
+  if index == 0 { return holder?.admits(form) else true }
+  0 < index <= blocks.size and blocks[index - 1].shape.form.joins_below() and form.joins_above()
 }
 
 pub fn find(blocks: [Block], id: BlockId) -> Site? {
@@ -213,6 +232,15 @@ pub fn cut(edit blocks: List<Block>, path: [Step], index: Size) -> List<Block> {
   }
 
   claim result == list_at(old blocks, path)[index..]
+  claim list_at(blocks, path) == list_at(old blocks, path)[..index]
+  claim every form: Form {
+    every holder: Part? {
+      if may_go_at(old blocks, path, index, form, holder) {
+        may_go_at(blocks, path, index, form, holder)
+      }
+    }
+  }
+
   claim result.is_empty() or has_tail(old blocks, result)
   claim if is_chain(old blocks) { is_chain(blocks) and is_chain(result) }
   claim blocks.size <= (old blocks).size
@@ -223,7 +251,7 @@ pub fn cut(edit blocks: List<Block>, path: [Step], index: Size) -> List<Block> {
 }
 
 // Adds `tail` to the end of the list that `path` leads to. `holder` is the part that `blocks` are
-// in, if any. Only connections that fit are ever offered, and this checks that once more.
+// in, if any. Callers prove that the tail fits. The check here is for builds that skip the proofs.
 pub fn graft(
   edit blocks: List<Block>,
   path: [Step],
@@ -232,6 +260,8 @@ pub fn graft(
 ) {
   require not tail.is_empty()
   proved require is_chain(blocks) and is_chain(tail)
+  proved require may_go_at(blocks, path, list_at(blocks, path).size, tail[0].shape.form, holder)
+  claim never panics except ["deep recursion"]
   claim every pattern: Pattern {
     copies(blocks, pattern) == copies(old blocks, pattern) + copies(old tail, pattern)
   }

@@ -21,6 +21,8 @@ pub fn Connection.block(self) -> BlockId {
 
 // Says whether the connection is on a block in these stacks, and the held blocks fit it.
 internal spec fn Connection.is_open(self, stacks: [Stack], held: [Block]) -> Bool {
+  opaque
+
   any stack in stacks { @is_open_among(all_blocks(stack.blocks), held) }
 }
 

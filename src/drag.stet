@@ -27,6 +27,9 @@ pub type Drag {
 }
   claim not @held.is_empty() and is_chain(@held)
   claim if @previewed is some(i) { i < @targets.size }
+  claim every id: BlockId {
+    copies_on(@rest, :with_id(id)) + copies(@held, :with_id(id)) <= 1
+  }
   claim every connection: Connection {
     offers(@targets, connection) == connection.is_open(@rest, @held)
   }
@@ -52,6 +55,7 @@ pub data Dropped { connection: Connection?, displaced: Displaced? }
 
 pub fn Drag.new(stacks: [Stack], id: BlockId, pointer: Point, options: Options) -> Drag
     fails Problem {
+  proved require every each: BlockId { copies_on(stacks, :with_id(each)) <= 1 }
   claim succeeds == (copies_on(stacks, :with_id(id)) > 0)
   claim if succeeds { is_lifted_from(result.held, stacks, id) }
   claim if succeeds {

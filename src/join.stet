@@ -1,14 +1,19 @@
 // Joins held blocks to a stack, and decides what becomes of the blocks that were in their place.
 
-import ./block { Block, BlockId, Pattern, copies, cut, find, graft, is_chain }
+part proofs/join
+
+import ./block {
+  Block, BlockId, Pattern, Site, Step, all_blocks, all_in, block_at, copies, copies_in, cut, find,
+  graft, is_chain, list_at, may_go_at, may_hold,
+}
 import ./bump { set_aside }
 import ./connection { Connection }
 import ./geometry { Point }
 import ./layout { bounds_of, lay_out }
 import ./options { Options }
 import ./scene { lay_out_stacks }
-import ./shape { Form }
-import ./stack { Stack, copies_on, locate }
+import ./shape { Form, Part }
+import ./stack { Location, Stack, copies_on, locate }
 import ./target { Target }
 
 pub type Fate =
@@ -25,13 +30,18 @@ pub fn join(
   target: Target,
   options: Options,
 ) -> Displaced? {
-  proved require is_chain(held)
+  proved require is_chain(held) and target.connection.is_open(stacks, held)
+  proved require every id: BlockId {
+    copies_on(stacks, :with_id(id)) + copies(held, :with_id(id)) <= 1
+  }
+
   claim every pattern: Pattern {
     copies_on(stacks, pattern) == copies_on(old stacks, pattern) + copies(old held, pattern)
   }
 
   connection = target.connection
   location = locate(stacks, connection.block()) catch _ { panic("a target is on a resting block") }
+  proof target_has_room(stacks, held, connection, location)
   site = connection.entry(location.site)
 
   joined = stacks.remove(location.stack)
@@ -40,6 +50,10 @@ pub fn join(
   reattached = reattach(edit held, edit loose, connection)
   graft(edit blocks, site.path, held)
   stacks.push(Stack(target.new_corner else joined.at, blocks))
+  prove every pattern: Pattern {
+    copies_on(stacks, pattern) + copies(loose, pattern)
+      == copies_on(old stacks, pattern) + copies(old held, pattern)
+  }
 
   first = loose.first() else return reattached
   id = first.id
@@ -49,7 +63,13 @@ pub fn join(
 
 // Moves the loose blocks onto the held ones, if there's a place for them.
 fn reattach(edit held: List<Block>, edit loose: List<Block>, connection: Connection) -> Displaced? {
-  proved require is_chain(held) and is_chain(loose)
+  proved require not held.is_empty() and is_chain(held) and is_chain(loose)
+  proved require every each: BlockId { copies(held, :with_id(each)) <= 1 }
+  proved require if connection is :around(_, _) and loose.first() is some(wrapped) {
+    connection.fits(wrapped.shape, true, held)
+  }
+
+  claim held.first()?.shape.form == (old held)[0].shape.form
   claim is_chain(held) and is_chain(loose)
   claim every pattern: Pattern {
     copies(held, pattern) + copies(loose, pattern)
@@ -60,13 +80,42 @@ fn reattach(edit held: List<Block>, edit loose: List<Block>, connection: Connect
   id = first.id
   home = try new_home(held, first.shape.form, connection)
 
-  site = home.entry(find(held, home.block()) else panic("a new home is on a held block"))
-  graft(edit held, site.path, replace(edit loose, []))
+  site = find(held, home.block()) else panic("a new home is on a held block")
+  proof home_has_room(held, home, site, first.shape.form)
+  graft(edit held, home.entry(site).path, replace(edit loose, []))
   Displaced { block: id, fate: :reattached(home) }
+}
+
+// Says whether a block of this form fits a connection on the held blocks, and nothing is there yet.
+spec fn is_vacant(home: Connection, held: [Block], form: Form) -> Bool {
+  if home is :below(id) {
+    held.last() is some(last)
+      and last.id == id
+      and last.shape.form.joins_below()
+      and form.joins_above()
+  } else {
+    any block in all_blocks(held) { is_vacant_in(home, block, form) }
+  }
+}
+
+spec fn is_vacant_in(home: Connection, block: Block, form: Form) -> Bool {
+  home is :inside(id, part)
+    and id == block.id
+    and part < block.contents.size
+    and block.contents[part].is_empty()
+    and block.shape.parts[part].admits(form)
 }
 
 // Returns where on the held blocks a displaced block of this form goes.
 fn new_home(held: [Block], form: Form, connection: Connection) -> Connection? {
+  proved require not held.is_empty()
+  proved require if connection is :around(_, mouth) {
+    is_vacant_in(:inside(held[0].id, mouth), held[0], form)
+  }
+
+  claim if result is some(home) { is_vacant(home, held, form) }
+
+  proof found_is_listed(held, [], 0)
   if connection is :around(_, mouth) { return :inside(held[0].id, mouth) }
 
   last = try held.last()
@@ -77,6 +126,10 @@ fn new_home(held: [Block], form: Form, connection: Connection) -> Connection? {
 // Finds the first empty socket or mouth that fits, in reading order. A value may go deep into an
 // expression, but commands only go in the block's own mouths, where they still run next.
 fn first_vacancy(block: Block, form: Form) -> Connection? {
+  claim if result is some(home) {
+    any holder in all_in(block) { is_vacant_in(home, holder, form) }
+  }
+
   for part, inside in block.contents {
     if inside.first() is some(inner) {
       if form is :value(_) and inner.shape.form is :value(_) {
