@@ -3,19 +3,19 @@
 import ./block { Block, BlockId, Pattern, copies, ids_of, is_chain }
 import ./connection { Connection, connection_at }
 import ./geometry { Point, Rect }
-import ./join { Displaced, join }
+import ./join { Displaced, join, only_joins }
 import ./layout { Placed, lay_out }
 import ./options { Options }
 import ./problem { Problem }
 import ./scene { Marker, Scene, lay_out_stacks }
 import ./snap { choose, is_right_choice }
-import ./stack { Stack, copies_on, is_lifted_from, lift, locate }
+import ./stack { Stack, copies_on, is_lifted_from, lift, locate, remains_of }
 import ./target { Target, find_targets, offers }
 
 pub type Drag {
   // The blocks that were lifted, and those that were left.
   pub readonly held: List<Block>,
-  rest: List<Stack>,
+  pub readonly rest: List<Stack>,
 
   // Where the top left corner of the held blocks is, and how far that is from the pointer.
   corner: Point,
@@ -27,6 +27,7 @@ pub type Drag {
 }
   claim not @held.is_empty() and is_chain(@held)
   claim if @previewed is some(i) { i < @targets.size }
+  claim every target in @targets { target.is_valid() }
   claim every id: BlockId {
     copies_on(@rest, :with_id(id)) + copies(@held, :with_id(id)) <= 1
   }
@@ -50,6 +51,16 @@ pub spec fn Drag.follows(self, before: Drag, pointer: Point, options: Options) -
     )
 }
 
+// Says whether dropping the held blocks could give these stacks, without disturbing any other.
+pub spec fn Drag.spares_others(self, stacks: [Stack]) -> Bool {
+  if @previewed is some(i) { return only_joins(@rest, stacks, @targets[i].connection) }
+
+  stacks.last() is some(front)
+    and front.at == @corner
+    and front.blocks == @held
+    and stacks[..stacks.size - 1] == @rest
+}
+
 // What a drop did. There's no connection if the blocks were set down loose.
 pub data Dropped { connection: Connection?, displaced: Displaced? }
 
@@ -57,7 +68,10 @@ pub fn Drag.new(stacks: [Stack], id: BlockId, pointer: Point, options: Options) 
     fails Problem {
   proved require every each: BlockId { copies_on(stacks, :with_id(each)) <= 1 }
   claim succeeds == (copies_on(stacks, :with_id(id)) > 0)
-  claim if succeeds { is_lifted_from(result.held, stacks, id) }
+  claim if succeeds {
+    is_lifted_from(result.held, stacks, id) and remains_of(result.rest, stacks, id)
+  }
+
   claim if succeeds {
     every pattern: Pattern { result.copies(pattern) == copies_on(stacks, pattern) }
   }
@@ -92,6 +106,7 @@ pub fn Drag.connection(self) -> Connection? { @targets[try @previewed].connectio
 pub fn Drag.outcome(self, options: Options) -> (List<Stack>, Dropped) {
   claim every pattern: Pattern { copies_on(result.0, pattern) == @copies(pattern) }
   claim result.1.connection == @connection()
+  claim @spares_others(result.0)
 
   var stacks = copy @rest, displaced: Displaced? = none
   if @previewed is some(i) {

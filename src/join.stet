@@ -23,6 +23,17 @@ pub type Fate =
 // The block that was in the way. Everything inside and below it shares its fate.
 pub data Displaced { block: BlockId, fate: Fate }
 
+// Says whether only the stack with the connection has changed, and at most one has been added. The
+// others keep their blocks, places and order, and that one keeps its corner unless it can gain a
+// top.
+pub spec fn only_joins(before: [Stack], after: [Stack], connection: Connection) -> Bool {
+  before.size <= after.size <= before.size + 1 and any i, joined in before {
+    copies(joined.blocks, :with_id(connection.block())) > 0
+      and before.without(i).is_prefix_of(after)
+      and (connection is :above(_) | :around(_, _) or after[before.size - 1].at == joined.at)
+  }
+}
+
 // The stack that's joined comes to the front, and one that's bumped goes in front of that.
 pub fn join(
   edit stacks: List<Stack>,
@@ -31,6 +42,7 @@ pub fn join(
   options: Options,
 ) -> Displaced? {
   proved require is_chain(held) and target.connection.is_open(stacks, held)
+  proved require target.is_valid()
   proved require every id: BlockId {
     copies_on(stacks, :with_id(id)) + copies(held, :with_id(id)) <= 1
   }
@@ -38,6 +50,8 @@ pub fn join(
   claim every pattern: Pattern {
     copies_on(stacks, pattern) == copies_on(old stacks, pattern) + copies(old held, pattern)
   }
+
+  claim only_joins(old stacks, stacks, target.connection)
 
   connection = target.connection
   location = locate(stacks, connection.block()) catch _ { panic("a target is on a resting block") }

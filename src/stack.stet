@@ -39,9 +39,20 @@ pub spec fn is_lifted_from(blocks: [Block], stacks: [Stack], id: BlockId) -> Boo
   blocks.first()?.id == id and any stack in stacks { has_tail(stack.blocks, blocks) }
 }
 
+// Says whether `rest` is these stacks, in the same order and places, except that the one with this
+// id may have other blocks, or be gone.
+pub spec fn remains_of(rest: [Stack], stacks: [Stack], id: BlockId) -> Bool {
+  any i, source in stacks {
+    copies(source.blocks, :with_id(id)) > 0
+      and (rest == stacks.without(i)
+        or (rest.get(i)?.at == source.at and rest.without(i) == stacks.without(i)))
+  }
+}
+
 pub fn locate(stacks: [Stack], id: BlockId) -> Location fails Problem {
   claim succeeds == (copies_on(stacks, :with_id(id)) > 0)
   claim if succeeds { result.block(stacks)?.id == id }
+  claim if succeeds { copies(stacks[result.stack].blocks, :with_id(id)) > 0 }
 
   for index, stack in stacks {
     if find(stack.blocks, id) is some(site) { return Location { stack: index, site } }
@@ -52,6 +63,11 @@ pub fn locate(stacks: [Stack], id: BlockId) -> Location fails Problem {
 
 // Removes and returns a block with everything inside and below it.
 pub fn lift(edit stacks: List<Stack>, from: Location) -> List<Block> {
+  spec others = (old stacks).without(from.stack)
+
+  claim stacks == others
+    or (stacks.get(from.stack)?.at == (old stacks)[from.stack].at
+      and stacks.without(from.stack) == others)
   claim is_chain(result)
   claim if from.block(old stacks) is some(block) { is_lifted_from(result, old stacks, block.id) }
   claim every pattern: Pattern {

@@ -19,6 +19,11 @@ pub data Target {
   new_corner: Point? = none,
 }
 
+// Only blocks that go on top of a stack, or around it, may move its corner.
+pub spec fn Target.is_valid(self) -> Bool {
+  @new_corner is none or @connection is :above(_) | :around(_, _)
+}
+
 // What matters about the held blocks when looking for connections.
 data Plug {
   first: Form,
@@ -66,6 +71,7 @@ pub spec fn offers(targets: [Target], connection: Connection) -> Bool {
 pub fn find_targets(stacks: [Stack], held: [Block], style: Style) -> List<Target> {
   require not held.is_empty()
   proved require is_chain(held)
+  claim every target in result { target.is_valid() }
 
   // Every connection that fits is offered, and no other.
   claim every connection: Connection {
@@ -95,6 +101,8 @@ pub fn find_targets(stacks: [Stack], held: [Block], style: Style) -> List<Target
 }
 
 fn add_targets(edit targets: List<Target>, block: Placed, starts_stack: Bool, plug: Plug) {
+  proved require every target in targets { target.is_valid() }
+  claim every target in targets { target.is_valid() }
   claim every held: List<Block> {
     if plug.describes(held) and is_chain(held) {
       every connection: Connection {

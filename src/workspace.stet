@@ -7,7 +7,7 @@ import ./geometry { Extent, Point, max_coordinate }
 import ./options { Options }
 import ./problem { Problem }
 import ./scene { Scene, lay_out_stacks }
-import ./stack { Stack, copies_on, is_lifted_from, lift, locate }
+import ./stack { Stack, copies_on, is_lifted_from, lift, locate, remains_of }
 
 pub type Workspace {
   pub readonly options: Options,
@@ -57,7 +57,10 @@ pub fn Workspace.add(edit self, take blocks: List<Block>, at: Point) fails Probl
 // Removes and returns a block with everything inside and below it.
 pub fn Workspace.remove(edit self, id: BlockId) -> List<Block> fails Problem {
   claim succeeds == (old @drag is none and (old @ids).has(id))
-  claim if succeeds { is_lifted_from(result, old @stacks, id) }
+  claim if succeeds {
+    is_lifted_from(result, old @stacks, id) and remains_of(@stacks, old @stacks, id)
+  }
+
   claim if succeeds {
     every pattern: Pattern {
       copies_on(@stacks, pattern) + copies(result, pattern) == copies_on(old @stacks, pattern)
@@ -83,7 +86,9 @@ pub fn Workspace.set_label(edit self, id: BlockId, part: Int, text: Str, extent:
 pub fn Workspace.start_drag(edit self, id: BlockId, pointer: Point) fails Problem {
   claim succeeds == (old @drag is none and @ids.has(id) and is_in_range(pointer))
   claim if succeeds {
-    @drag is some(drag) and is_lifted_from(drag.held, @stacks, id)
+    @drag is some(drag)
+      and is_lifted_from(drag.held, @stacks, id)
+      and remains_of(drag.rest, @stacks, id)
   }
 
   claim identical(@stacks, old @stacks)
@@ -118,6 +123,7 @@ pub fn Workspace.drop(edit self) -> ignorable Dropped fails Problem {
 
   claim succeeds == (old @drag is not none) and @drag is none
   claim if succeeds and old @drag is some(before) { result.connection == before.connection() }
+  claim if old @drag is some(before) { before.spares_others(@stacks) }
 
   drag = @drag.take() else fail :no_drag
   (stacks, dropped) = drag.outcome(@options)
