@@ -8,6 +8,7 @@ import ./geometry { Length, Point, Rect }
 // good as lost.
 pub fn set_aside(bounds: Rect, obstacles: [Rect], gap: Length, range: Length) -> Point {
   claim 0 <= result.x <= range and 0 <= result.y <= range
+  claim is_best_slide(result.x, result.y, bounds, obstacles, gap, range)
 
   rightward = slide_right(bounds, obstacles, gap)
   downward = slide_right(transposed(bounds), obstacles.map(transposed), gap)
@@ -21,9 +22,39 @@ pub fn set_aside(bounds: Rect, obstacles: [Rect], gap: Length, range: Length) ->
   }
 }
 
+// If any slide within `range` is clear, then (x, y) is clear too, and is the shortest.
+pub spec fn is_best_slide(
+  x: Int,
+  y: Int,
+  bounds: Rect,
+  obstacles: [Rect],
+  gap: Int,
+  range: Int,
+) -> Bool {
+  every distance in 0..=range {
+    if is_clear(distance, 0, bounds, obstacles, gap)
+        or is_clear(0, distance, bounds, obstacles, gap) {
+      is_clear(x, y, bounds, obstacles, gap) and min(x, y) == 0 and x + y <= distance
+    }
+  }
+}
+
+// Says whether `bounds`, moved by (x, y), is at least `gap` from every obstacle.
+spec fn is_clear(x: Int, y: Int, bounds: Rect, obstacles: [Rect], gap: Int) -> Bool {
+  left = bounds.x + x
+  top = bounds.y + y
+  every other in obstacles {
+    left + bounds.width + gap <= other.x
+      or other.x + other.width + gap <= left
+      or top + bounds.height + gap <= other.y
+      or other.y + other.height + gap <= top
+  }
+}
+
 // Returns the least distance that takes `bounds` clear of the obstacles.
 fn slide_right(bounds: Rect, obstacles: [Rect], gap: Length) -> Int {
-  claim result >= 0
+  claim result >= 0 and is_clear(result, 0, bounds, obstacles, gap)
+  claim every distance in 0..result { not is_clear(distance, 0, bounds, obstacles, gap) }
 
   var in_line = obstacles.filter(obstacle => {
     obstacle.y - gap < bounds.bottom() and bounds.y < obstacle.bottom() + gap
@@ -32,7 +63,13 @@ fn slide_right(bounds: Rect, obstacles: [Rect], gap: Length) -> Int {
   in_line.sort_by_int(obstacle => obstacle.x)
 
   var x = bounds.x
-  for obstacle in in_line {
+  for done, obstacle in in_line {
+    invariant x >= bounds.x
+    invariant every passed in in_line[..done] { passed.x + passed.width + gap <= x }
+    invariant every distance in 0..x - bounds.x {
+      not is_clear(distance, 0, bounds, obstacles, gap)
+    }
+
     if obstacle.x - gap >= x + bounds.width { break }
     x = max(x, obstacle.right() + gap)
   }

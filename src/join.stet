@@ -6,7 +6,7 @@ import ./block {
   Block, BlockId, Pattern, Site, Step, all_blocks, all_in, block_at, copies, copies_in, cut, find,
   graft, is_chain, list_at, may_go_at, may_hold,
 }
-import ./bump { set_aside }
+import ./bump { is_best_slide, set_aside }
 import ./connection { Connection }
 import ./geometry { Point }
 import ./layout { bounds_of, lay_out }
@@ -173,6 +173,16 @@ fn bump(
   // They don't go far.
   claim 0 <= result.x - origin.x <= options.bump_range
   claim 0 <= result.y - origin.y <= options.bump_range
+
+  // If there's room, all of them keep the gap from every block in every stack.
+  claim is_best_slide(
+    result.x - origin.x,
+    result.y - origin.y,
+    bounds_of(lay_out(old loose, origin, options.style)),
+    lay_out_stacks(old stacks, options.style).flat_map(block => block.body),
+    options.bump_gap,
+    options.bump_range,
+  )
 
   bounds = bounds_of(lay_out(loose, origin, options.style))
   obstacles = lay_out_stacks(stacks, options.style).flat_map(block => block.body)
