@@ -1,5 +1,8 @@
 import snap_blocks { Extent, Problem }
-import ./kit { at, grab, move, number, outline, outlines, repeat, start, step, stop, workspace_of }
+import ./kit {
+  at, grab, if_else, move, number, outline, outlines, plus, repeat, start, step, stop, workspace_of,
+}
+import ./model { model_of }
 
 test "a stack that's refused adds nothing" {
   var space = workspace_of([[start(1), move(2).holding(1, [number(3)])]])
@@ -53,6 +56,25 @@ test "a label can be changed, and the blocks around it grow" {
 
   grab(edit space, 3)
   expect space.set_label(2, 0, "", wide) fails :drag_in_progress
+}
+
+test "changing a label changes nothing else, wherever it is" {
+  inside = [step(4), move(5).holding(1, [plus(6)])]
+  var space = workspace_of([[step(1)], [start(2), if_else(3).holding(4, inside)], [plus(7)]])
+  var model = model_of(space.stacks)
+
+  id = each(1..=7)
+  part = each(0..=5)
+  extent = Extent { width: 7, height: 9 }
+  if model.shapes[id].parts.get(part) is some(:label(_, _)) {
+    space.set_label(id, part, "new", extent)
+    model.shapes[id].parts[part] = :label("new", extent)
+  } else {
+    expect space.set_label(id, part, "new", extent) fails :no_such_label(_, _)
+  }
+
+  expect model_of(space.stacks) == model
+  expect space.stacks.map(stack => stack.at) == [at(0, 0), at(1000, 0), at(2000, 0)]
 }
 
 test "a problem says what went wrong" {
