@@ -52,3 +52,16 @@ test "calls that come out of order are refused" {
   expect space.drag_to(at(0, Int.min_value())) fails :out_of_range(_)
   expect space.is_dragging() and corner_of(space, 1) == at(0, 0)
 }
+
+test "the longest drag along each axis doesn't overflow" {
+  near = each(at(-1_000_000_000, 0), at(0, -1_000_000_000))
+  far = at(-near.x, -near.y)
+  var space = workspace_of([])
+  space.add([step(1)], near)
+  space.add([step(2)], far)
+
+  space.start_drag(2, near)
+  expect space.drag_to(at(far.x, max(far.y, 40))) is none
+  space.drop()
+  expect corner_of(space, 2) == at(3 * far.x, max(3 * far.y, 40))
+}

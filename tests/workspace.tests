@@ -41,6 +41,14 @@ test "the block at a point is the frontmost and innermost" {
   expect scene.block(3)?.bounds.y == 40 and scene.block(9) is none
 }
 
+test "a block's left and top edges are part of it, and its right and bottom edges aren't" {
+  scene = workspace_of([[step(1)]]).scene()
+  for inside in [at(0, 0), at(75, 39)] { expect scene.block_at(inside) == 1 }
+  for outside in [at(-1, 0), at(0, -1), at(76, 39), at(75, 40)] {
+    expect scene.block_at(outside) is none
+  }
+}
+
 test "a label can be changed, and the blocks around it grow" {
   var space = workspace_of([[move(1).holding(1, [number(2)]), move(3).holding(1, [number(4)])]])
   wide = Extent { width: 120, height: 16 }
