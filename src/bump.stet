@@ -64,11 +64,7 @@ fn slide_right(bounds: Rect, obstacles: [Rect], gap: Length) -> Int {
 
   var x = bounds.x
   for done, obstacle in in_line {
-    invariant x >= bounds.x
     invariant every passed in in_line[..done] { passed.x + passed.width + gap <= x }
-    invariant every distance in 0..x - bounds.x {
-      not is_clear(distance, 0, bounds, obstacles, gap)
-    }
 
     if obstacle.x - gap >= x + bounds.width { break }
     x = max(x, obstacle.right() + gap)

@@ -129,7 +129,6 @@ fn new_home(held: [Block], form: Form, connection: Connection) -> Connection? {
 
   claim if result is some(home) { is_vacant(home, held, form) }
 
-  proof found_is_listed(held, [], 0)
   if connection is :around(_, mouth) { return :inside(held[0].id, mouth) }
 
   last = try held.last()

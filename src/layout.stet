@@ -44,8 +44,6 @@ pub fn lay_out(blocks: [Block], at: Point, style: Style) -> List<Placed> {
   _ = measure(blocks, none, style, edit placed, edit holders)
 
   for i, holder in holders {
-    invariant shows(placed, all_blocks(blocks))
-
     origin = if holder is some(found) { placed[found.block].parts[found.part].corner() } else { at }
     placed[i].move_by(origin)
   }

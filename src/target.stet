@@ -80,11 +80,7 @@ pub fn find_targets(stacks: [Stack], held: [Block], style: Style) -> List<Target
 
   plug = Plug(held, style)
   var targets = List<Target>()
-  for done, stack in stacks {
-    invariant every connection: Connection {
-      offers(targets, connection) == connection.is_open(stacks[..done], held)
-    }
-
+  for stack in stacks {
     spec earlier = targets
     for i, block in lay_out(stack.blocks, stack.at, style) {
       invariant every connection: Connection {

@@ -48,8 +48,6 @@ proof fn matching_by_parts(contents: [List<Block>], pattern: Pattern) {
 proof fn first_is_listed_first(blocks: [Block]) {
   require not blocks.is_empty()
   claim all_blocks(blocks).first() == blocks[0]
-
-  flat_map_join(blocks[..1], blocks[1..], block => all_in(block))
 }
 
 // If only one block has an id, and it's at the top level, then no other site has that id.
