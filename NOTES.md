@@ -7,15 +7,20 @@
   stays near, and is drawn in front.
 - Should a C-shaped block that's dropped into a stack always wrap the rest? Here the person chooses:
   lining up its top inserts it, and lining up its mouth wraps.
+- Should a drop be able to leave a stack beyond ±1 billion? Only the pointer is limited, so it can.
+  `add` would then refuse that corner, if an editor saved the stack and loaded it again.
 
 ## Rules that must always hold
 1. A block never ends up inside or below itself.
 2. A value never sits in a socket of the wrong type, and blocks only join where their shapes fit.
-3. Dragging never loses a block, or makes a second one.
+3. Dragging never loses a block, makes a second one, or changes a shape or a label.
 4. A block that I displace is reattached, or set down near where it was.
 5. The preview only changes when another connection is clearly closer, or it goes out of reach.
 6. Letting go does just what the preview showed.
-7. Canceling a drag leaves everything as it was.
+7. Canceling a drag leaves everything as it was, and so does a call that fails.
+8. A drag holds just the block that I chose, with everything inside and below it.
+9. I'm offered every connection that fits, and no other.
+10. A drag leaves alone every stack that it doesn't lift from or join.
 
 ## Other rules
 - A value lines up with a socket by the middle of its left edge, and a command by its top left

@@ -63,18 +63,37 @@ recursion. 30,000 levels have worked in a native build, but a browser's stack ho
 
 ## What's proved
 - No tree has a value in a socket of the wrong type, or blocks joined where their shapes don't fit.
-  That fit is checked on every join, which would panic rather than break it. That only fitting
-  connections are offered, so it never does, is tested.
-- Each block is on the workspace exactly once, and a drop has the same blocks after it as before.
-  A cycle can't be written down at all, since each block owns what's inside it.
-- Among the connections on offer, the preview changes only when it goes out of `reach` or another is
-  closer by more than `switch_margin`. Then it does change, to the nearest in reach if there is one.
-  Which connections are offered, and where they are, is only tested.
+- A drag offers every connection that the held blocks fit, and no other. So no drop panics over a
+  misfit, whether it's joining the held blocks or reattaching a displaced one.
+- Each block is on the workspace exactly once, and a drop has the same blocks after it as before,
+  with the same shapes and labels. A cycle can't be written down at all, since each block owns what's
+  inside it.
+- `start_drag` and `remove` take just the chosen block with all that's inside and below it, exactly
+  as they were.
+- Stacks that aren't lifted from or joined keep their blocks, places and order. What's left of the
+  one that's lifted from keeps its corner, and so does one that's joined `:below` or `:inside`. That
+  a stack stays still when blocks go above or around it is only tested.
+- The preview changes only when it goes out of `reach` or another connection is closer by more than
+  `switch_margin`. Then it does change, to the nearest in reach if there is one. Where each
+  connection is, and which is previewed as a drag starts, are only tested.
 - A bumped stack is set down at most `bump_range` to the right of and below the point that it's
-  bumped from. That this point is where it was, and that it lands clear of others if there's
-  room, are only tested.
+  bumped from. If sliding right or down within that range can take it `bump_gap` clear of every
+  other block, it takes the shortest such slide. That the point is where it was, and that the blocks'
+  rectangles are right, are only tested.
 - Starting, moving and canceling a drag leave the trees as they were.
+- A call that fails leaves the workspace as it was. `start_drag`, `drag_to`, `drop` and `remove` fail
+  only for an unknown id, a pointer that's out of range, or a call that's out of order. When `add`
+  and `set_label` succeed is only tested.
 
-The proofs are about calls that return, and don't rule out a panic. The layout, where displaced blocks
-are reattached, and that a drop does just what the marker showed are only tested, by examples and by
-comparing random sessions with a plain model.
+The proofs are about calls that return. Apart from a misfit, they don't rule out a panic, such as
+running out of stack in a deep nest.
+
+## What's only tested
+- The rectangles, and that scenes and drags use your style.
+- The order of the blocks in the stacks that a drag does change: that the held blocks land at the
+  previewed connection, and where displaced blocks are reattached.
+- That a drop does just what the marker showed.
+- That `set_label` changes the label that you name, and no other.
+
+Each has examples. Random sessions of drags, with random styles and options, are also compared with a
+plain model, which takes its rectangles from the package.
