@@ -61,6 +61,17 @@ test "a tall value lines up by its middle, and snaps back to where it was lifted
   expect space.drag_to(at(63, 9)) == :inside(2, 0)
 }
 
+test "once a tall value has left its socket, it lines up with the sockets where they're drawn" {
+  tall = make(9, :value("number"), [:label("", Extent { width: 20, height: 168 })])
+  var space = workspace_of([[move(1).holding(1, [tall]), move(2), move(3)]])
+  grab(edit space, 9)  // Its corner is at (54, 4), and its middle is 84 below that.
+  expect space.drag_to(at(500, 500)) is none
+
+  // The blocks have closed up, so their sockets' middles are at 20, 60 and 100.
+  (middle, holder) = each((20, 1), (88, 3))
+  expect space.drag_to(at(54, middle - 84)) == :inside(holder, 1)
+}
+
 test "of two connections in the same place, the one in front is chosen" {
   var space = workspace_of([[step(1)], [step(9)]])
   space.add([step(2)], at(0, 0))
