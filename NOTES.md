@@ -29,8 +29,11 @@
   below that block's corner. A hat only wraps a whole stack, and a value never wraps.
 - Distances are measured as if there were no marker. Of two equally near connections, the one that's
   drawn later wins. A connection that's hidden behind another stack is still offered.
-- A drag starts by previewing the connection that the block had, measured from where the block was.
-  So a click changes no connection.
+- A drag starts by previewing the connection that the block had. Until the preview first changes,
+  being near where the block was keeps that connection too. That matters for a tall value, whose
+  socket shrinks without it.
+- A click changes no connection. But any `drag_to`, even to the same point, lets a loose stack snap
+  to a connection in reach.
 - A displaced command goes below the last dropped block. If that's a cap, it goes in the cap's first
   empty mouth. A displaced value goes in the first empty socket that takes it, in reading order,
   anywhere in the dropped expression. Failing those, it's bumped.

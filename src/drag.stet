@@ -8,7 +8,7 @@ import ./layout { Placed, lay_out }
 import ./options { Options }
 import ./problem { Problem }
 import ./scene { Marker, Scene, lay_out_stacks }
-import ./snap { choose, is_right_choice }
+import ./snap { choose, is_kept, is_right_choice, keeps }
 import ./stack { Stack, copies_on, is_lifted_from, lift, locate, remains_of }
 import ./target { Target, find_targets, offers }
 
@@ -24,6 +24,11 @@ pub type Drag {
   // Every connection that the held blocks fit, and the position of the one that's previewed.
   targets: List<Target>,
   previewed: Size?,
+
+  // Where the blocks were lifted from, until the preview first changes. A socket shrinks without
+  // its value, perhaps by more than the reach, so being near here keeps the connection that they
+  // had.
+  origin: Point?,
 }
   claim not @held.is_empty() and is_chain(@held)
   claim if @previewed is some(i) { i < @targets.size }
@@ -43,12 +48,18 @@ pub spec fn Drag.copies(self, pattern: Pattern) -> Int {
 // Says whether `before` became this drag by moving to `pointer`, and choosing a preview by the
 // rule.
 pub spec fn Drag.follows(self, before: Drag, pointer: Point, options: Options) -> Bool {
+  reach = options.reach
+  margin = options.switch_margin
+  origin = if @previewed == before.previewed { before.origin } else { none }
+
   @corner.x == pointer.x + @grip.x
     and @corner.y == pointer.y + @grip.y
-    and identical(self, Drag { ..before, corner: @corner, previewed: @previewed })
-    and is_right_choice(
-      @targets, @corner, before.previewed, @previewed, options.reach, options.switch_margin,
-    )
+    and identical(self, Drag { ..before, corner: @corner, previewed: @previewed, origin })
+    and if before.origin is some(point) and is_kept(@targets, point, @corner, reach, margin) {
+      @previewed == before.previewed
+    } else {
+      is_right_choice(@targets, @corner, before.previewed, @previewed, reach, margin)
+    }
 }
 
 // Says whether dropping the held blocks could give these stacks, without disturbing any other.
@@ -84,20 +95,25 @@ pub fn Drag.new(stacks: [Stack], id: BlockId, pointer: Point, options: Options) 
   var rest = copy stacks
   held = lift(edit rest, location)
 
-  // A socket shrinks when its value is lifted, perhaps by more than the reach. So the way back is
-  // measured from where the block was, and letting go without moving changes no connection.
-  var targets = find_targets(rest, held, options.style)
+  // Letting go without moving changes no connection.
+  targets = find_targets(rest, held, options.style)
   previewed = targets.find_where(target => target.connection == home)
-  if previewed is some(i) { targets[i].point = corner }
+  origin = previewed.map(_ => corner)
 
-  Drag { held, rest, corner, grip: corner.minus(pointer), targets, previewed }
+  Drag { held, rest, corner, grip: corner.minus(pointer), targets, previewed, origin }
 }
 
 pub fn Drag.move_to(edit self, pointer: Point, options: Options) {
   claim @follows(old self, pointer, options)
 
   @corner = pointer.plus(@grip)
-  @previewed = choose(@targets, @corner, @previewed, options.reach, options.switch_margin)
+  reach = options.reach
+  margin = options.switch_margin
+  if @origin is some(origin) and keeps(@targets, origin, @corner, reach, margin) { return }
+
+  chosen = choose(@targets, @corner, @previewed, reach, margin)
+  if chosen != @previewed { @origin = none }
+  @previewed = chosen
 }
 
 pub fn Drag.connection(self) -> Connection? { @targets[try @previewed].connection }

@@ -22,6 +22,34 @@ pub fn choose(
   if is_clearly_closer(nearest_squared, kept_squared, margin) { nearest } else { kept }
 }
 
+// Says whether a preview that's measured from `point` is kept: it's in reach, and no target is
+// clearly closer.
+pub fn keeps(
+  targets: [Target],
+  point: Point,
+  corner: Point,
+  reach: Length,
+  margin: Length,
+) -> Bool {
+  claim result == is_kept(targets, point, corner, reach, margin)
+
+  squared = squared_distance_within(point, corner, reach) else return false
+  (_, nearest_squared) = find_nearest(targets, corner, reach) else return true
+  not is_clearly_closer(nearest_squared, squared, margin)
+}
+
+pub spec fn is_kept(
+  targets: [Target],
+  point: Point,
+  corner: Point,
+  reach: Int,
+  margin: Int,
+) -> Bool {
+  squared = square(point, corner)
+  squared <= reach * reach
+    and every other in targets { not leads_by(margin, square(other.point, corner), squared) }
+}
+
 pub spec fn is_right_choice(
   targets: [Target],
   corner: Point,
@@ -38,7 +66,7 @@ pub spec fn is_right_choice(
 
   // The current one is only kept if no other is clearly closer.
   if chosen == current {
-    return every other in targets { not leads_by(margin, square(other.point, corner), squared) }
+    return is_kept(targets, targets[i].point, corner, reach, margin)
   }
 
   // A new one is the nearest of all, and the old one was out of reach or clearly farther.

@@ -38,6 +38,12 @@ fn scattered_blocks(edit rng: random.Rng, options: Options) -> Workspace {
 
 fn distance(a: Point, b: Point) -> F64 { F64((a.x - b.x).pow(2) + (a.y - b.y).pow(2)).sqrt() }
 
+// Says whether a preview that's this far away is in reach, with nothing clearly closer.
+fn is_kept(away: F64, distances: Map<Connection, F64>, options: Options) -> Bool {
+  away <= F64(options.reach)
+    and distances.all((_, other) => away <= other + F64(options.switch_margin))
+}
+
 fn check_preview(
   distances: Map<Connection, F64>,
   before: Connection?,
@@ -47,8 +53,7 @@ fn check_preview(
   nearest = distances.values().min_by(each => each) else F64.infinity()
   if nearest > F64(options.reach) {
     expect after is none
-  } else if before is some(kept)
-      and distances[kept] <= min(F64(options.reach), nearest + F64(options.switch_margin)) {
+  } else if before is some(kept) and is_kept(distances[kept], distances, options) {
     expect after == kept
   } else {
     expect after is some(chosen) and distances.get(chosen) == nearest
@@ -63,8 +68,8 @@ fn drag_at_random(edit space: Workspace, edit rng: random.Rng) -> Dropped {
 
   var model = model_of(space.stacks), corner = corner_of(space, held)
   var previewed = model.lift(held)
-  var offers = model.offers(held, rest.scene(), lifted.scene())
-  if previewed is some(home) { offers[home] = corner }
+  var origin = previewed.map(_ => corner)
+  offers = model.offers(held, rest.scene(), lifted.scene())
 
   space.start_drag(held, corner)
   for _ in 0..rng.below(6) {
@@ -73,7 +78,13 @@ fn drag_at_random(edit space: Workspace, edit rng: random.Rng) -> Dropped {
 
     next = space.drag_to(corner)
     distances = Map.of(offers.keys(), offer => (offer, distance(offers[offer], corner)))
-    check_preview(distances, previewed, next, space.options)
+    if origin is some(point) and is_kept(distance(point, corner), distances, space.options) {
+      expect next == previewed
+    } else {
+      check_preview(distances, previewed, next, space.options)
+    }
+
+    if next != previewed { origin = none }
     previewed = next
   }
 

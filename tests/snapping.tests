@@ -52,13 +52,21 @@ test "a shaking hand between two connections doesn't change the preview" {
   expect space.drag_to(at(0, 56)) == :below(1)
 }
 
-test "a tall value lines up by its middle, and snaps back to where it was lifted from" {
+test "a tall value lines up by its middle, and a small move doesn't take it out of its socket" {
   tall = make(9, :value("number"), [:label("", Extent { width: 20, height: 192 })])
   expect preview([move(1)], [tall], at(54, -80)) == :inside(1, 1)
 
   var space = workspace_of([[move(1).holding(1, [plus(2).holding(0, [tall])])]])
   grab(edit space, 9)
   expect space.drag_to(at(63, 9)) == :inside(2, 0)
+}
+
+test "a tall value that keeps its socket's preview can go back to where it was" {
+  tall = make(9, :value("number"), [:label("", Extent { width: 20, height: 124 })])
+  var space = workspace_of([[move(1).holding(1, [tall])]])
+  grab(edit space, 9)  // It's at y = 4, and lines up with the empty socket at y = -46.
+  for y in [-20, -46, -70, -20, 4, 36] { expect space.drag_to(at(54, y)) == :inside(1, 1) }
+  for y in [37, 4] { expect space.drag_to(at(54, y)) is none }
 }
 
 test "once a tall value has left its socket, it lines up with the sockets where they're drawn" {
