@@ -1,4 +1,6 @@
-import ./kit { at, corner_of, grab, move, number, outlines, repeat, start, step, workspace_of }
+import ./kit {
+  at, corner_of, grab, move, number, outlines, repeat, start, step, stop, workspace_of,
+}
 
 test "a block is lifted with everything below it, and keeps its distance from the pointer" {
   var space = workspace_of([[start(1), move(2).holding(1, [number(3)]), step(4)], [step(5)]])
@@ -51,6 +53,29 @@ test "calls that come out of order are refused" {
   expect space.remove(2) fails :drag_in_progress
   expect space.drag_to(at(0, Int.min_value())) fails :out_of_range(_)
   expect space.is_dragging() and corner_of(space, 1) == at(0, 0)
+}
+
+test "a drop that would put a stack out of range is refused, and the drag goes on" {
+  edge = 1_000_000_000
+  var space = workspace_of([[step(8)], [stop(9)]])
+  space.add([step(1)], at(0, -edge))
+  space.add([start(2), step(3)], at(0, edge - 40))
+  before = space.stacks
+
+  // The stack would be set down loose, gain a top, or be bumped.
+  (held, pointer, outside) = each(
+    (8, at(-edge, 30), at(-edge - 5, 0)),
+    (8, at(5, -edge), at(0, -edge - 40)),
+    (9, at(5, edge), at(0, edge + 56)),
+  )
+
+  space.start_drag(held, corner_of(space, held).plus(at(5, 30)))
+  space.drag_to(pointer)
+  expect space.drop() fails :out_of_range(corner) and corner == outside
+  expect space.is_dragging() and space.stacks == before
+
+  space.drag_to(at(500, 500))
+  expect space.drop().connection is none
 }
 
 test "the longest drag along each axis doesn't overflow" {
