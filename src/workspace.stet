@@ -1,6 +1,6 @@
 // The stacks of an editor, and the calls that change them.
 
-import ./block { Block, BlockId, Pattern, check_chain, copies, ids_of }
+import ./block { Block, BlockId, Pattern, check_chain, copies, ids_of, is_chain }
 import ./connection { Connection }
 import ./drag { Drag, Dropped }
 import ./geometry { Extent, Point, max_coordinate }
@@ -23,6 +23,8 @@ pub type Workspace {
 }
   // No block is there twice.
   claim every id: BlockId { copies_on(@stacks, :with_id(id)) == Int(@ids.has(id)) }
+  // No stack is anywhere that `add` would refuse.
+  claim every stack in @stacks { is_in_range(stack.at) }
   // A drag has just the blocks that the stacks do, with the same shapes and labels.
   claim if @drag is some(drag) {
     every pattern: Pattern { drag.copies(pattern) == copies_on(@stacks, pattern) }
@@ -38,6 +40,24 @@ pub fn Workspace.new(options: Options = Options {}) -> Workspace {
 
 // Sets down a new stack in front of the others, with its top left corner at `at`. It doesn't snap.
 pub fn Workspace.add(edit self, take blocks: List<Block>, at: Point) fails Problem {
+  spec has_new_ids = every id: BlockId {
+    copies_on(old @stacks, :with_id(id)) + copies(old blocks, :with_id(id)) <= 1
+  }
+
+  claim succeeds
+    == (old @drag is none
+      and is_in_range(at)
+      and (old blocks).size > 0
+      and is_chain(old blocks)
+      and has_new_ids)
+  claim if succeeds {
+    @stacks.last() is some(front)
+      and front.at == at
+      and front.blocks == old blocks
+      and @stacks[..@stacks.size - 1] == old @stacks
+      and @drag is none
+  }
+
   claim if succeeds {
     every pattern: Pattern {
       copies_on(@stacks, pattern) == copies_on(old @stacks, pattern) + copies(old blocks, pattern)
@@ -152,6 +172,7 @@ fn Workspace.check_idle(self) fails Problem {
 
 // Returns the ids as a set, if none is repeated or already used.
 fn check_unused(ids: [BlockId], used: Set<BlockId>) -> Set<BlockId> fails Problem {
+  claim succeeds == every id: BlockId { ids.count(each => each == id) + Int(used.has(id)) <= 1 }
   claim if succeeds {
     every id: BlockId {
       ids.count(each => each == id) == Int(result.has(id)) and not (result.has(id) and used.has(id))
