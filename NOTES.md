@@ -7,8 +7,8 @@
   stays near, and is drawn in front.
 - Should a C-shaped block that's dropped into a stack always wrap the rest? Here the person chooses:
   lining up its top inserts it, and lining up its mouth wraps.
-- Should a drop be able to leave a stack beyond ±1 billion? Only the pointer is limited, so it can.
-  `add` would then refuse that corner, if an editor saved the stack and loaded it again.
+- What should a drop do if it would put a stack's corner beyond ±1 billion? It's refused, and the
+  drag goes on. It could pull the stack back to the edge instead, but not where the marker showed.
 
 ## Rules that must always hold
 1. A block never ends up inside or below itself.
@@ -16,11 +16,12 @@
 3. Dragging never loses a block, makes a second one, or changes a shape or a label.
 4. A block that I displace is reattached, or set down near where it was.
 5. The preview only changes when another connection is clearly closer, or it goes out of reach.
-6. Letting go does just what the preview showed.
+6. Letting go does just what the preview showed, unless it's refused.
 7. Canceling a drag leaves everything as it was, and so does a call that fails.
 8. A drag holds just the block that I chose, with everything inside and below it.
 9. I'm offered every connection that fits, and no other.
 10. A drag leaves alone every stack that it doesn't lift from or join.
+11. Whatever I save can be loaded again.
 
 ## Other rules
 - A value lines up with a socket by the middle of its left edge, and a command by its top left

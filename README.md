@@ -57,9 +57,12 @@ hold one value, mouths that hold a stack, and line breaks.
 
 A call that's refused fails with a `Problem`. A Workspace is a plain value, so for undo, keep a copy.
 
-Units are whole numbers, with lengths up to a million and coordinates up to ±1 billion. With 100,000
-blocks, a move takes about 0.15 ms, and a lift, a scene or a drop 10 to 80 ms. Nesting is handled by
-recursion. 30,000 levels have worked in a native build, but a browser's stack holds only hundreds.
+Units are whole numbers, with lengths up to a million and coordinates up to ±1 billion. A drop that
+would put a stack's corner beyond that is refused, and the drag goes on until you move or cancel it.
+
+With 100,000 blocks, a move takes about 0.15 ms, and a lift, a scene or a drop 10 to 80 ms. Nesting is
+handled by recursion. 30,000 levels have worked in a native build, but a browser's stack holds only
+hundreds.
 
 ## What's proved
 - No tree has a value in a socket of the wrong type, or blocks joined where their shapes don't fit.
@@ -81,9 +84,11 @@ recursion. 30,000 levels have worked in a native build, but a browser's stack ho
   other block, it takes the shortest such slide. That the point is where it was, and that the blocks'
   rectangles are right, are only tested.
 - Starting, moving and canceling a drag leave the trees as they were.
+- Adding a workspace's stacks to a new one always succeeds, and gives the same stacks.
 - A call that fails leaves the workspace as it was. `start_drag`, `drag_to`, `drop` and `remove` fail
-  only for an unknown id, a pointer that's out of range, or a call that's out of order. When `add`
-  and `set_label` succeed is only tested.
+  only for an unknown id, a pointer or a stack's corner that's out of range, or a call that's out of
+  order. `add` also refuses a stack that's empty, doesn't interlock or repeats an id, and no other.
+  When `set_label` succeeds is only tested.
 
 The proofs are about calls that return. Apart from a misfit, they don't rule out a panic, such as
 running out of stack in a deep nest.

@@ -135,18 +135,29 @@ pub fn Workspace.drag_to(edit self, pointer: Point) -> ignorable Connection? fai
   drag.connection()
 }
 
-// Lets go of the held blocks. They join the previewed connection, or else stay where they are.
+// Lets go of the held blocks. They join the previewed connection, or else stay where they are. If
+// that would put a stack's corner out of range, where it couldn't be loaded again, the drag goes
+// on.
 pub fn Workspace.drop(edit self) -> ignorable Dropped fails Problem {
   claim every pattern: Pattern {
     copies_on(@stacks, pattern) == copies_on(old @stacks, pattern)
   }
 
-  claim succeeds == (old @drag is not none) and @drag is none
-  claim if succeeds and old @drag is some(before) { result.connection == before.connection() }
-  claim if old @drag is some(before) { before.spares_others(@stacks) }
+  claim succeeds
+    == (old @drag is some(before)
+      and every stack in before.outcome(@options).0 { is_in_range(stack.at) })
+  claim if succeeds {
+    @drag is none
+      and old @drag is some(before)
+      and result.connection == before.connection()
+      and before.spares_others(@stacks)
+  }
 
-  drag = @drag.take() else fail :no_drag
+  drag = @drag else fail :no_drag
   (stacks, dropped) = drag.outcome(@options)
+  for stack in stacks { check_range(stack.at) }
+
+  @drag = none
   @stacks = stacks
   dropped
 }

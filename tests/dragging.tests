@@ -87,6 +87,6 @@ test "the longest drag along each axis doesn't overflow" {
 
   space.start_drag(2, near)
   expect space.drag_to(at(far.x, max(far.y, 40))) is none
-  space.drop()
   expect corner_of(space, 2) == at(3 * far.x, max(3 * far.y, 40))
+  expect space.drop() fails :out_of_range(_)
 }
