@@ -116,7 +116,12 @@ pub fn Drag.move_to(edit self, pointer: Point, options: Options) {
   @previewed = chosen
 }
 
-pub fn Drag.connection(self) -> Connection? { @targets[try @previewed].connection }
+pub fn Drag.connection(self) -> Connection? {
+  // The claims about a preview are about its position, and the caller is only told this.
+  claim if @previewed is some(i) { result == @targets[i].connection } else { result is none }
+
+  @targets[try @previewed].connection
+}
 
 // Returns the stacks as they'd be if the held blocks were dropped now.
 pub fn Drag.outcome(self, options: Options) -> (List<Stack>, Dropped) {

@@ -33,8 +33,12 @@ pub type Workspace {
   claim every pub method {
     if fails { identical(self, old self) }
   }
+  // The reach, the margin and the rest stay as the editor chose them.
+  claim every pub method { @options == old @options }
 
 pub fn Workspace.new(options: Options = Options {}) -> Workspace {
+  claim result.options == options
+
   Workspace { options, stacks: [], ids: Set(), drag: none }
 }
 
