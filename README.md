@@ -79,10 +79,12 @@ hundreds.
 - The preview changes only when it goes out of `reach` or another connection is closer by more than
   `switch_margin`. Then it does change, to the nearest in reach if there is one. Where each
   connection is, and which is previewed as a drag starts, are only tested.
-- A bumped stack is set down at most `bump_range` to the right of and below the point that it's
-  bumped from. If sliding right or down within that range can take it `bump_gap` clear of every
-  other block, it takes the shortest such slide. That the point is where it was, and that the blocks'
-  rectangles are right, are only tested.
+- A bumped stack is set down where the drop says, at most `bump_range` to the right of and below
+  where the layout had it once the held blocks were lifted.
+- If sliding right or down within that range can take a stack `bump_gap` clear of every other block,
+  the search for a place finds the shortest such slide. That a drop gives the search your gap and
+  every stack, and uses its answer, is only tested.
+- The options stay as you gave them.
 - Starting, moving and canceling a drag leave the trees as they were.
 - Adding a workspace's stacks to a new one always succeeds, and gives the same stacks.
 - A call that fails leaves the workspace as it was. `start_drag`, `drag_to`, `drop` and `remove` fail

@@ -3,7 +3,7 @@
 import ./block { Block, BlockId, Pattern, copies, ids_of, is_chain }
 import ./connection { Connection, connection_at }
 import ./geometry { Point, Rect }
-import ./join { Displaced, join, only_joins }
+import ./join { Displaced, bumps_nearby, join, only_joins }
 import ./layout { Placed, lay_out }
 import ./options { Options }
 import ./problem { Problem }
@@ -128,6 +128,7 @@ pub fn Drag.outcome(self, options: Options) -> (List<Stack>, Dropped) {
   claim every pattern: Pattern { copies_on(result.0, pattern) == @copies(pattern) }
   claim result.1.connection == @connection()
   claim @spares_others(result.0)
+  claim result.1.connection is none or bumps_nearby(@rest, result.0, result.1.displaced, options)
 
   var stacks = copy @rest, displaced: Displaced? = none
   if @previewed is some(i) {

@@ -34,6 +34,29 @@ pub spec fn only_joins(before: [Stack], after: [Stack], connection: Connection) 
   }
 }
 
+// Says whether a stack has been added only if a block was bumped. If so, that block starts it, at
+// the corner that's reported, and within `bump_range` of where it was.
+pub spec fn bumps_nearby(
+  before: [Stack],
+  after: [Stack],
+  displaced: Displaced?,
+  options: Options,
+) -> Bool {
+  other = displaced else return after.size == before.size
+  :bumped(corner) = other.fate else return after.size == before.size
+
+  after.last() is some(front)
+    and front.blocks[0].id == other.block
+    and front.at == corner
+    and any source in before {
+      copies(source.blocks, :with_id(other.block)) > 0
+        and if source.corner_of(other.block, options.style) returns origin {
+          0 <= corner.x - origin.x <= options.bump_range
+            and 0 <= corner.y - origin.y <= options.bump_range
+        }
+    }
+}
+
 // The stack that's joined comes to the front, and one that's bumped goes in front of that.
 pub fn join(
   edit stacks: List<Stack>,
@@ -52,6 +75,7 @@ pub fn join(
   }
 
   claim only_joins(old stacks, stacks, target.connection)
+  claim bumps_nearby(old stacks, stacks, result, options)
 
   connection = target.connection
   location = locate(stacks, connection.block()) catch _ { panic("a target is on a resting block") }
@@ -71,6 +95,9 @@ pub fn join(
 
   first = loose.first() else return reattached
   id = first.id
+  proof found_is_listed(loose, [], 0)
+  prove copies(joined.blocks, :with_id(id)) > 0
+  prove (old stacks).has(joined)
   corner = bump(edit stacks, loose, joined.corner_of(id, options.style), options)
   Displaced { block: id, fate: :bumped(corner) }
 }
@@ -85,6 +112,12 @@ fn reattach(edit held: List<Block>, edit loose: List<Block>, connection: Connect
 
   claim held.first()?.shape.form == (old held)[0].shape.form
   claim is_chain(held) and is_chain(loose)
+  claim if result is some(other) {
+    other.fate is :reattached(_) and loose.is_empty()
+  } else {
+    loose == old loose
+  }
+
   claim every pattern: Pattern {
     copies(held, pattern) + copies(loose, pattern)
       == copies(old held, pattern) + copies(old loose, pattern)
@@ -165,6 +198,7 @@ fn bump(
 ) -> Point {
   proved require not loose.is_empty() and is_chain(loose)
   claim stacks.size == (old stacks).size + 1 and stacks[stacks.size - 1].at == result
+  claim stacks[stacks.size - 1].blocks == old loose
   claim every pattern: Pattern {
     copies_on(stacks, pattern) == copies_on(old stacks, pattern) + copies(old loose, pattern)
   }

@@ -4,6 +4,7 @@ import ./block { Block, BlockId, Pattern, check_chain, copies, ids_of, is_chain 
 import ./connection { Connection }
 import ./drag { Drag, Dropped }
 import ./geometry { Extent, Point, max_coordinate }
+import ./join { bumps_nearby }
 import ./options { Options }
 import ./problem { Problem }
 import ./scene { Scene, lay_out_stacks }
@@ -155,6 +156,8 @@ pub fn Workspace.drop(edit self) -> ignorable Dropped fails Problem {
       and old @drag is some(before)
       and result.connection == before.connection()
       and before.spares_others(@stacks)
+      and (result.connection is none
+        or bumps_nearby(before.rest, @stacks, result.displaced, @options))
   }
 
   drag = @drag else fail :no_drag
