@@ -66,19 +66,18 @@ test "a label can be changed, and the blocks around it grow" {
   expect space.set_label(2, 0, "", wide) fails :drag_in_progress
 }
 
-test "changing a label changes nothing else, wherever it is" {
+test "changing a label changes nothing else, wherever it is" (text: Text, extent: Extent) {
   inside = [step(4), move(5).holding(1, [plus(6)])]
   var space = workspace_of([[step(1)], [start(2), if_else(3).holding(4, inside)], [plus(7)]])
   var model = model_of(space.stacks)
 
   id = each(1..=7)
   part = each(0..=5)
-  extent = Extent { width: 7, height: 9 }
   if model.shapes[id].parts.get(part) is some(:label(_, _)) {
-    space.set_label(id, part, "new", extent)
-    model.shapes[id].parts[part] = :label("new", extent)
+    space.set_label(id, part, text, extent)
+    model.shapes[id].parts[part] = :label(text, extent)
   } else {
-    expect space.set_label(id, part, "new", extent) fails :no_such_label(_, _)
+    expect space.set_label(id, part, text, extent) fails :no_such_label(_, _)
   }
 
   expect model_of(space.stacks) == model
