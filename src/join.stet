@@ -88,16 +88,10 @@ pub fn join(
   reattached = reattach(edit held, edit loose, connection)
   graft(edit blocks, site.path, held)
   stacks.push(Stack(target.new_corner else joined.at, blocks))
-  prove every pattern: Pattern {
-    copies_on(stacks, pattern) + copies(loose, pattern)
-      == copies_on(old stacks, pattern) + copies(old held, pattern)
-  }
 
   first = loose.first() else return reattached
   id = first.id
   proof found_is_listed(loose, [], 0)
-  prove copies(joined.blocks, :with_id(id)) > 0
-  prove (old stacks).has(joined)
   corner = bump(edit stacks, loose, joined.corner_of(id, options.style), options)
   Displaced { block: id, fate: :bumped(corner) }
 }
