@@ -9,6 +9,9 @@
   lining up its top inserts it, and lining up its mouth wraps.
 - What should a drop do if it would put a stack's corner beyond ±1 billion? It's refused, and the
   drag goes on. It could pull the stack back to the edge instead, but not where the marker showed.
+- Should nesting have a limit? It has none, so a nest that's too deep for the stack panics. That
+  matters if an editor loads files from strangers, or runs in a browser. A limit would be an option,
+  and would refuse some adds and drops.
 
 ## Rules that must always hold
 1. A block never ends up inside or below itself.

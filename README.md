@@ -60,9 +60,12 @@ A call that's refused fails with a `Problem`. A Workspace is a plain value, so f
 Units are whole numbers, with lengths up to a million and coordinates up to ±1 billion. A drop that
 would put a stack's corner beyond that is refused, and the drag goes on until you move or cancel it.
 
-With 100,000 blocks, a move takes about 0.15 ms, and a lift, a scene or a drop 10 to 80 ms. Nesting is
-handled by recursion. 30,000 levels have worked in a native build, but a browser's stack holds only
-hundreds.
+With 100,000 blocks, a move takes about 0.15 ms, and a lift, a scene or a drop 10 to 80 ms. Each
+`set_label` or `remove` searches the workspace, so calling one for each of 40,000 blocks takes about
+5 s. To change every label, build a new workspace.
+
+Nesting is handled by recursion, and has no limit. In a native build 100,000 levels have worked and a
+million panic, but a browser's stack holds only hundreds.
 
 ## What's proved
 - No tree has a value in a socket of the wrong type, or blocks joined where their shapes don't fit.
@@ -77,8 +80,9 @@ hundreds.
   one that's lifted from keeps its corner, and so does one that's joined `:below` or `:inside`. That
   a stack stays still when blocks go above or around it is only tested.
 - The preview changes only when it goes out of `reach` or another connection is closer by more than
-  `switch_margin`. Then it does change, to the nearest in reach if there is one. Where each
-  connection is, and which is previewed as a drag starts, are only tested.
+  `switch_margin`. Then it does change, to the nearest in reach if there is one. The preview that a
+  drag starts with is also kept by being near where the block was. Where that place and each
+  connection are, and which is previewed as a drag starts, are only tested.
 - A bumped stack is set down where the drop says, at most `bump_range` to the right of and below
   where the layout had it once the held blocks were lifted.
 - If sliding right or down within that range can take a stack `bump_gap` clear of every other block,
@@ -103,4 +107,5 @@ running out of stack in a deep nest.
 - That `set_label` changes the label that you name, and no other.
 
 Each has examples. Random sessions of drags, with random styles and options, are also compared with a
-plain model, which takes its rectangles from the package.
+plain model, which takes its rectangles from the package. Blocks that have left their place are
+checked to snap just as if they'd come from a shelf.
