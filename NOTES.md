@@ -1,18 +1,5 @@
 # Notes
 
-## Open questions
-- The spec doesn't say how near "nearby" is, or how much closer "clearly closer" is. Both are
-  options, with defaults that suit blocks about 40 units tall.
-- Should a displaced block stay near, or stay clear of other blocks, when it can't do both? It
-  stays near, and is drawn in front.
-- Should a C-shaped block that's dropped into a stack always wrap the rest? Here the person chooses:
-  lining up its top inserts it, and lining up its mouth wraps.
-- What should a drop do if it would put a stack's corner beyond ±1 billion? It's refused, and the
-  drag goes on. It could pull the stack back to the edge instead, but not where the marker showed.
-- Should nesting have a limit? It has none, so a nest that's too deep for the stack panics. That
-  matters if an editor loads files from strangers, or runs in a browser. A limit would be an option,
-  and would refuse some adds and drops.
-
 ## Rules that must always hold
 1. A block never ends up inside or below itself.
 2. A value never sits in a socket of the wrong type, and blocks only join where their shapes fit.
@@ -21,16 +8,24 @@
 5. The preview only changes when another connection is clearly closer, or it goes out of reach.
 6. Letting go does just what the preview showed, unless it's refused.
 7. Canceling a drag leaves everything as it was, and so does a call that fails.
-8. A drag holds just the block that I chose, with everything inside and below it.
+8. A drag holds just the block that I chose, with everything inside and below it. Choosing a default
+   chooses the block that owns its socket.
 9. I'm offered every connection that fits, and no other.
 10. A drag leaves alone every stack that it doesn't lift from or join.
 11. Whatever I save can be loaded again.
+12. No drag ever takes a default out of its socket, loses it or changes it. When I uncover it, it has
+    the same id, and the labels that I last gave it.
+13. A socket with a default never looks empty, and never shows both the default and a value.
 
 ## Other rules
+- How near "nearby" is, and how much closer "clearly closer" is, are options. Their standard values
+  suit blocks about 40 units tall.
 - A value lines up with a socket by the middle of its left edge, and a command by its top left
   corner. To go above a stack, the bottom of the held blocks lines up with its top.
 - Any empty mouth of the first held block can wrap a block and all below it. It lines up half a mouth
   below that block's corner. A hat only wraps a whole stack, and a value never wraps.
+- The person chooses whether a C-shaped block that's dropped into a stack wraps the rest. Lining up
+  its top inserts it, and lining up its mouth wraps.
 - Distances are measured as if there were no marker. Of two equally near connections, the one that's
   drawn later wins. A connection that's hidden behind another stack is still offered.
 - A drag starts by previewing the connection that the block had. Until the preview first changes,
@@ -39,12 +34,34 @@
 - A click changes no connection. But any `drag_to`, even to the same point, lets a loose stack snap
   to a connection in reach.
 - A displaced command goes below the last dropped block. If that's a cap, it goes in the cap's first
-  empty mouth. A displaced value goes in the first empty socket that takes it, in reading order,
-  anywhere in the dropped expression. Failing those, it's bumped.
+  empty mouth. Failing those, it's bumped.
+- A displaced value goes in the first socket that takes it and has neither a value nor a default, in
+  reading order, anywhere in the dropped expression. Failing that, it covers the first showing
+  default there whose socket takes it. Failing both, it's bumped.
 - A bumped stack slides right or down, whichever is shorter, until it's `bump_gap` clear of every
-  block. If that's farther than `bump_range`, it only moves by the gap.
+  block. If that's farther than `bump_range`, it only moves by the gap, since staying near wins
+  over staying clear.
+- A drop that would put a stack's corner beyond ±1 billion is refused, and the drag goes on.
+- Nesting has no limit.
 - A stack stays still when blocks go on top of it or around it.
 - The stack that's dropped or joined comes to the front, and a bumped one goes in front of that.
 - Types match by their exact names, with no subtypes. A socket that lists none takes nothing.
-- There's one drag at a time. During it, adding, removing and changing a label are refused.
+- There's one drag at a time. During it, adding, removing and changing a label or a default are
+  refused.
 - A stack that's added doesn't snap, and an id that's already on the workspace is refused.
+
+### Defaults
+- A socket may have a default, an ordinary value, both or neither. A default is a value block of a
+  type that the socket takes, with no socket or mouth of its own.
+- A default's id has to be unused, and stays in use while it's hidden. It's freed when the default is
+  replaced or cleared, or its owner is removed. A new default may reuse the id of the one it replaces.
+- A default shows while its socket has no ordinary value, and is laid out as a value would be there.
+  While it's covered, it takes no room and isn't in the scene.
+- A socket with a default is offered like any other. Covering a default displaces nothing.
+- In a drag, an uncovered default shows whenever its socket isn't previewed, and distances are
+  measured with it showing.
+- The block at a point may be a showing default. A drag from it lifts its owner. A drag from a hidden
+  default is refused, and so is removing any default by its id. Its labels can be changed either way.
+- Setting, replacing or clearing a default leaves the socket's ordinary value in place. All three are
+  refused for a part that isn't a socket. Clearing a socket that has no default does nothing.
+- While a block is being built, a second default for one socket is refused, as a second value is.
