@@ -13,9 +13,17 @@ pub type Block {
   pub readonly id: BlockId,
   pub readonly shape: Frozen<Shape>,
   pub readonly contents: List<List<Block>>,
+
+  // Each part's default, whether it's showing or hidden. The list is empty if the block has none,
+  // so that copying such a block allocates nothing for it. Read it with `default_in`.
+  defaults: List<Block?>,
 }
   claim @contents.size == @shape.parts.size
   claim every i in 0..@contents.size { may_hold(@shape.parts[i], @contents[i]) }
+  claim @defaults.size == if @defaults.any(each => each is not none) { @contents.size } else { 0 }
+  claim every i, each in @defaults {
+    if each is some(default) { may_default_to(@shape.parts[i], default) }
+  }
 
 Block is Equal
 
@@ -35,6 +43,12 @@ pub spec fn may_hold(part: Part, blocks: [Block]) -> Bool {
   }
 }
 
+pub spec fn may_default_to(part: Part, default: Block) -> Bool {
+  part is :socket(_)
+    and may_hold(part, [default])
+    and every own in default.shape.parts { own is :label(_, _) | :line_break }
+}
+
 // Each block interlocks with the one above it.
 pub spec fn is_chain(blocks: [Block]) -> Bool {
   every i in 1..blocks.size {
@@ -42,7 +56,7 @@ pub spec fn is_chain(blocks: [Block]) -> Bool {
   }
 }
 
-// These blocks and all those inside them, each before the ones inside it.
+// These blocks and all those inside them, each before the ones inside it. Defaults aren't listed.
 pub spec fn all_blocks(blocks: [Block]) -> [Block] { blocks.flat_map(block => all_in(block)) }
 
 pub spec fn all_in(block: Block) -> [Block] {
@@ -50,12 +64,19 @@ pub spec fn all_in(block: Block) -> [Block] {
 }
 
 // Which blocks to count. A shape includes the text and the size of each label.
-pub type Pattern = with_id(BlockId) | with_id_and_shape(BlockId, Frozen<Shape>)
+pub type Pattern =
+  | with_id(BlockId)                           // A block or a default.
+  | with_id_and_shape(BlockId, Frozen<Shape>)  // A block that isn't a default.
+  | with_default(BlockId, Size, Block)         // A block with just this default in this part.
 
-pub spec fn Pattern.matches(self, block: Block) -> Bool {
+// How many matches there are in a block and its own defaults, leaving out its contents.
+pub spec fn Pattern.matches(self, block: Block) -> Int {
+  claim result >= 0
+
   match self {
-    :with_id(id) => block.id == id
-    :with_id_and_shape(id, shape) => block.id == id and block.shape == shape
+    :with_id(id) => Int(block.id == id) + block.defaults.count(default => default?.id == id)
+    :with_id_and_shape(id, shape) => Int(block.id == id and block.shape == shape)
+    :with_default(id, part, default) => Int(block.id == id and block.default_in(part) == default)
   }
 }
 
@@ -69,7 +90,7 @@ pub spec fn copies(blocks: [Block], pattern: Pattern) -> Int {
 pub spec fn copies_in(block: Block, pattern: Pattern) -> Int {
   claim result >= 0
 
-  Int(pattern.matches(block))
+  pattern.matches(block)
     + block.contents.sum(inside => inside.sum(inner => copies_in(inner, pattern)))
 }
 
@@ -89,7 +110,7 @@ spec fn starts_alike(a: [Block], b: [Block]) -> Bool {
 // Returns a block whose sockets and mouths are empty.
 pub fn Block.new(id: BlockId, take shape: Shape) -> Block {
   contents = List.filled(shape.parts.size, List<Block>())
-  Block { id, shape: Frozen.of(shape), contents }
+  Block { id, shape: Frozen.of(shape), contents, defaults: [] }
 }
 
 // Returns this block with `blocks` in the socket or mouth at position `part` of its shape.
@@ -103,6 +124,34 @@ pub fn Block.holding(take self, part: Int, take blocks: List<Block>) -> Block fa
   check_chain(blocks)
   @contents[part] = blocks
   self
+}
+
+// Returns this block with a default for the socket at position `part` of its shape.
+pub fn Block.with_default(take self, part: Int, take default: Block) -> Block fails Problem {
+  @check_socket(part)
+  if @default_in(part) is not none { fail :occupied(@id, part) }
+  check_default(@shape.parts[part], default)
+
+  @defaults.grow_to(@contents.size, none)
+  @defaults[part] = default
+  self
+}
+
+// Returns the default of the socket at position `part`, whether it's showing or hidden.
+pub fn Block.default_in(self, part: Int) -> read Block? {
+  if 0 <= part < @defaults.size and @defaults[part] is some(default) { default } else { none }
+}
+
+fn Block.check_socket(self, part: Int) fails Problem {
+  kind = @shape.parts.get(part) else fail :no_such_part(@id, part)
+  if kind is not :socket(_) { fail :no_such_socket(@id, part) }
+}
+
+fn check_default(socket: Part, default: Block) fails Problem {
+  if not socket.admits(default.shape.form) { fail :does_not_fit(default.id) }
+  if default.shape.parts.any(part => part is :socket(_) | :mouth) {
+    fail :cannot_be_default(default.id)
+  }
 }
 
 pub fn check_chain(blocks: [Block]) fails Problem {
@@ -188,7 +237,7 @@ fn search(blocks: [Block], id: BlockId, edit path: List<Step>) -> Size? {
   none
 }
 
-// Lists the ids of these blocks and of all those inside them.
+// Lists the ids of these blocks and of all those inside them, including every default.
 pub fn ids_of(blocks: [Block]) -> List<BlockId> {
   claim every id: BlockId {
     result.count(each => each == id) == copies(blocks, :with_id(id))
@@ -212,6 +261,10 @@ fn collect_ids(blocks: [Block], edit ids: List<BlockId>) {
     }
 
     ids.push(block.id)
+    for each in block.defaults {
+      if each is some(default) { ids.push(default.id) }
+    }
+
     spec before = ids
     for part, inside in block.contents {
       invariant every id: BlockId {

@@ -7,8 +7,10 @@ pub type Problem =
   | no_such_block(BlockId)
   | no_such_part(BlockId, Int)
   | no_such_label(BlockId, Int)
+  | no_such_socket(BlockId, Int)
   | occupied(BlockId, Int)
   | does_not_fit(BlockId)
+  | cannot_be_default(BlockId)
   | duplicate_id(BlockId)
   | empty_stack
   | out_of_range(Point)
@@ -21,8 +23,10 @@ Problem is Shown {
       :no_such_block(id) => "there's no block {id}"
       :no_such_part(id, part) => "block {id} has no part {part}"
       :no_such_label(id, part) => "part {part} of block {id} isn't a label"
+      :no_such_socket(id, part) => "part {part} of block {id} isn't a socket"
       :occupied(id, part) => "part {part} of block {id} is already filled"
       :does_not_fit(id) => "block {id} doesn't fit there"
+      :cannot_be_default(id) => "block {id} has a socket or a mouth, so it can't be a default"
       :duplicate_id(id) => "two blocks would have the id {id}"
       :empty_stack => "a stack needs at least one block"
       :out_of_range(point) => "({point.x}, {point.y}) has a coordinate beyond ±{max_coordinate}"

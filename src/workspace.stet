@@ -17,7 +17,7 @@ pub type Workspace {
   // always complete, and safe to save.
   pub readonly stacks: List<Stack>,
 
-  // The id of every block in the stacks.
+  // The id of every block in the stacks, and of every default.
   ids: Set<BlockId>,
 
   drag: Drag?,
@@ -26,7 +26,7 @@ pub type Workspace {
   claim every id: BlockId { copies_on(@stacks, :with_id(id)) == Int(@ids.has(id)) }
   // No stack is anywhere that `add` would refuse.
   claim every stack in @stacks { is_in_range(stack.at) }
-  // A drag has just the blocks that the stacks do, with the same shapes and labels.
+  // A drag has just the blocks that the stacks do, with the same shapes, labels and defaults.
   claim if @drag is some(drag) {
     every pattern: Pattern { drag.copies(pattern) == copies_on(@stacks, pattern) }
   }

@@ -32,6 +32,8 @@ pub fn if_else(id: BlockId) -> Block {
 
 pub fn number(id: BlockId) -> Block { make(id, :value("number"), [label(20)]) }
 
+pub fn variable(id: BlockId) -> Block { make(id, :value("number"), [label(40)]) }
+
 pub fn truth(id: BlockId) -> Block { make(id, :value("boolean"), [label(30)]) }
 
 pub fn plus(id: BlockId) -> Block {
@@ -39,12 +41,14 @@ pub fn plus(id: BlockId) -> Block {
 }
 
 // Writes a stack as its ids, with each block's sockets and mouths in brackets: "1 2(3|) 4".
+// A default comes after any value, in square brackets: "1(3[2])".
 pub fn outline(blocks: [Block]) -> Text {
   blocks
     .map(block => {
       var inputs = List<Text>()
       for i, part in block.shape.parts {
-        if part is :socket(_) | :mouth { inputs.push(outline(block.contents[i])) }
+        default = block.default_in(i).map(each => "[{each.id}]") else ""
+        if part is :socket(_) | :mouth { inputs.push(outline(block.contents[i]) + default) }
       }
 
       if inputs.is_empty() { "{block.id}" } else { "{block.id}({inputs.join("|")})" }

@@ -3,7 +3,7 @@
 part of join
 
 spec fn matching(listed: [Block], pattern: Pattern) -> Int {
-  listed.count(block => pattern.matches(block))
+  listed.sum(block => pattern.matches(block))
 }
 
 // Counting a tree's blocks gives the same answer as counting in the list of them.
@@ -32,7 +32,7 @@ proof fn copies_in_are_listed(block: Block, pattern: Pattern) {
   matching_by_parts(block.contents, pattern)
   prove block.contents.sum(inside => copies(inside, pattern)) == matching(inner, pattern)
   prove all_in(block) == [block] + inner
-  prove copies_in(block, pattern) == Int(pattern.matches(block)) + matching(inner, pattern)
+  prove copies_in(block, pattern) == pattern.matches(block) + matching(inner, pattern)
 }
 
 proof fn matching_by_blocks(blocks: [Block], pattern: Pattern) {
