@@ -63,6 +63,28 @@ pub spec fn all_in(block: Block) -> [Block] {
   [block] + block.contents.flat_map(inside => inside.flat_map(inner => all_in(inner)))
 }
 
+pub spec data Drawn { block: Block, is_default: Bool }
+
+// What's drawn for these blocks, each before what's inside it.
+pub spec fn drawn(blocks: [Block], is_default: Bool) -> [Drawn] {
+  blocks.flat_map(block => drawn_for(block, is_default))
+}
+
+spec fn drawn_for(block: Block, is_default: Bool) -> [Drawn] {
+  [Drawn { block, is_default }]
+    + range_list(0, block.contents.size).flat_map(i => drawn_in(block, i))
+}
+
+// A part shows what it holds, or else its default, and never both.
+pub spec fn drawn_in(block: Block, part: Int) -> [Drawn] {
+  inside = block.contents.get(part) else return []
+  if inside.is_empty() and block.default_in(part) is some(default) {
+    return [Drawn { block: default, is_default: true }]
+  }
+
+  drawn(inside, false)
+}
+
 // Which blocks to count. A shape includes the text and the size of each label.
 pub type Pattern =
   | with_id(BlockId)                           // A block or a default.

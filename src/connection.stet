@@ -1,6 +1,6 @@
 // The ways that held blocks can join those on the workspace.
 
-import ./block { Block, BlockId, Site, Step, all_blocks, may_hold }
+import ./block { Block, BlockId, Drawn, Site, Step, drawn, may_hold }
 import ./shape { Shape }
 import ./stack { Stack }
 
@@ -23,13 +23,13 @@ pub fn Connection.block(self) -> BlockId {
 internal spec fn Connection.is_open(self, stacks: [Stack], held: [Block]) -> Bool {
   opaque
 
-  any stack in stacks { @is_open_among(all_blocks(stack.blocks), held) }
+  any stack in stacks { @is_open_among(drawn(stack.blocks, false), held) }
 }
 
 // The same, for the blocks of one stack in drawing order.
-internal spec fn Connection.is_open_among(self, blocks: [Block], held: [Block]) -> Bool {
-  any i, block in blocks {
-    block.id == @block() and @fits(block.shape, starts_stack: i == 0, held: held)
+internal spec fn Connection.is_open_among(self, blocks: [Drawn], held: [Block]) -> Bool {
+  any i, each in blocks {
+    each.block.id == @block() and @fits(each.block.shape, starts_stack: i == 0, held: held)
   }
 }
 

@@ -3,8 +3,8 @@
 part proofs/join
 
 import ./block {
-  Block, BlockId, Pattern, Site, Step, all_blocks, all_in, block_at, copies, copies_in, cut, find,
-  graft, is_chain, list_at, may_go_at, may_hold,
+  Block, BlockId, Pattern, Site, Step, all_blocks, all_in, block_at, copies, copies_in, cut, drawn,
+  find, graft, is_chain, list_at, may_go_at, may_hold,
 }
 import ./bump { is_best_slide, set_aside }
 import ./connection { Connection }

@@ -1,6 +1,6 @@
 // Works out where every block of a stack is.
 
-import ./block { Block, BlockId, all_blocks }
+import ./block { Block, BlockId, Drawn, drawn, drawn_in }
 import ./geometry { Point, Rect }
 import ./outline { Style, arrange }
 import ./shape { Part, Shape }
@@ -14,6 +14,9 @@ pub data Placed {
   id: BlockId,
   shape: Frozen<Shape>,
   role: Role = :resting,
+
+  // It belongs to its socket, and is showing because no value covers it.
+  is_default: Bool = false,
 
   // Surrounds the block and everything inside it.
   bounds: Rect,
@@ -29,14 +32,18 @@ pub data Placed {
 data Holder { block: Size, part: Size }
 
 // Says whether `placed` has just these blocks, in the same order.
-pub spec fn shows(placed: [Placed], blocks: [Block]) -> Bool {
-  placed.size == blocks.size
-    and every i, block in blocks { placed[i].id == block.id and placed[i].shape == block.shape }
+pub spec fn shows(placed: [Placed], blocks: [Drawn]) -> Bool {
+  placed.size == blocks.size and every i, each in blocks {
+    placed[i].id == each.block.id
+      and placed[i].shape == each.block.shape
+      and placed[i].is_default == each.is_default
+  }
 }
 
-// Lists the blocks of a stack whose top left corner is `at`, each before the ones inside it.
+// Lists the blocks of a stack whose top left corner is `at`, each before the ones inside it. A
+// default is only listed if it's showing.
 pub fn lay_out(blocks: [Block], at: Point, style: Style) -> List<Placed> {
-  claim shows(result, all_blocks(blocks))
+  claim shows(result, drawn(blocks, false))
 
   // A part's position depends on the sizes of its neighbors, so each block is first placed relative
   // to the part that holds it. One more pass then moves it, however deeply it's nested.
@@ -64,20 +71,22 @@ fn measure(
   style: Style,
   edit placed: List<Placed>,
   edit holders: List<Holder?>,
+  is_default: Bool = false,
 ) -> Rect {
   spec start = (old placed).size
 
-  claim (old placed).is_prefix_of(placed) and shows(placed[start..], all_blocks(blocks))
+  claim (old placed).is_prefix_of(placed) and shows(placed[start..], drawn(blocks, is_default))
 
   var width = 0, height = 0
   for done, block in blocks {
     invariant (old placed).is_prefix_of(placed)
-    invariant shows(placed[start..], all_blocks(blocks[..done]))
+    invariant shows(placed[start..], drawn(blocks[..done], is_default))
 
     position = placed.size
     placed.push(Placed {
       id: block.id,
       shape: block.shape,
+      is_default,
       bounds: sized(0, 0),
       body: [],
       parts: [],
@@ -89,16 +98,16 @@ fn measure(
     spec before = placed
     for part, inside in block.contents {
       invariant before.is_prefix_of(placed)
-      invariant shows(
-        placed[before.size..],
-        block.contents[..part].flat_map(list => all_blocks(list)),
-      )
+      invariant shows(placed[before.size..], range_list(0, part).flat_map(i => drawn_in(block, i)))
 
+      here = Holder { block: position, part }
       parts.push(
-        if inside.is_empty() {
-          size_when_empty(block.shape.parts[part], style)
+        if not inside.is_empty() {
+          measure(inside, here, style, edit placed, edit holders)
+        } else if block.default_in(part) is some(default) {
+          measure([default], here, style, edit placed, edit holders, is_default: true)
         } else {
-          measure(inside, Holder { block: position, part }, style, edit placed, edit holders)
+          size_when_empty(block.shape.parts[part], style)
         }
       )
     }

@@ -73,3 +73,21 @@ test "in any shape and style, parts are apart and inside their block" (
     if parts[i] is :mouth { expect not outer.body.any(strip => strip.overlaps(part)) }
   }
 }
+
+test "in any shape and style, a default is laid out just as a value would be" (
+  parts: List<Part>,
+  extent: Extent,
+  style: Style,
+) {
+  var with_values = make(0, :command, parts), with_defaults = make(0, :command, parts)
+  for i, part in parts {
+    if part is not :socket(:any_type) { continue }
+    value = make(i + 1, :value("text"), [:label("", extent), :line_break, label(20)])
+    with_values = with_values.holding(i, [value])
+    with_defaults = with_defaults.with_default(i, value)
+  }
+
+  corner = Point { x: 7, y: 9 }
+  expect lay_out([with_defaults], corner, style)
+    == lay_out([with_values], corner, style).map(each => Placed { ..each, is_default: each.id > 0 })
+}

@@ -1,6 +1,6 @@
 // Lists the connections that the held blocks fit, and where each one is.
 
-import ./block { Block, all_blocks, is_chain }
+import ./block { Block, drawn, is_chain }
 import ./connection { Connection }
 import ./geometry { Point, Rect }
 import ./layout { Placed, bounds_of, lay_out }
@@ -86,7 +86,7 @@ pub fn find_targets(stacks: [Stack], held: [Block], style: Style) -> List<Target
       invariant every connection: Connection {
         offers(targets, connection)
           == (offers(earlier, connection)
-            or connection.is_open_among(all_blocks(stack.blocks)[..i], held))
+            or connection.is_open_among(drawn(stack.blocks, false)[..i], held))
       }
 
       add_targets(edit targets, block, starts_stack: i == 0, plug: plug)

@@ -146,8 +146,8 @@ proof fn target_has_room(
   index = location.site.index
   form = held[0].shape.form
   stack =
-    stacks.find_where(each => connection.is_open_among(all_blocks(each.blocks), held)) else never
-  listed = all_blocks(stacks[stack].blocks)
+    stacks.find_where(each => connection.is_open_among(drawn(each.blocks, false), held)) else never
+  listed = drawn(stacks[stack].blocks, false).map(each => each.block)
   position = range_list(0, listed.size)
       .find_where(i => listed[i].id == id and connection.fits(listed[i].shape, i == 0, held))
     else never
