@@ -164,6 +164,11 @@ pub fn Block.default_in(self, part: Int) -> read Block? {
   if 0 <= part < @defaults.size and @defaults[part] is some(default) { default } else { none }
 }
 
+// Returns the position of the socket whose default has this id.
+internal fn Block.socket_with_default(self, id: BlockId) -> Size? {
+  @defaults.find_where(default => default?.id == id)
+}
+
 fn Block.check_socket(self, part: Int) fails Problem {
   kind = @shape.parts.get(part) else fail :no_such_part(@id, part)
   if kind is not :socket(_) { fail :no_such_socket(@id, part) }
@@ -221,9 +226,21 @@ pub spec fn may_go_at(
   0 < index <= blocks.size and blocks[index - 1].shape.form.joins_below() and form.joins_above()
 }
 
+// Returns the block at `index`, in the list that `path` leads to.
+pub fn follow(blocks: [Block], path: [Step], index: Size) -> read Block {
+  claim list_at(blocks, path).get(index) == result
+
+  [step, ..] = path else return blocks[index]
+  follow(blocks[step.block].contents[step.part], path[1..], index)
+}
+
+// Says whether the id is this block's, or that of one of its defaults.
+pub spec fn Block.owns(self, id: BlockId) -> Bool { Pattern.with_id(id).matches(self) > 0 }
+
+// A default has no site of its own, so its id leads to the block that owns its socket.
 pub fn find(blocks: [Block], id: BlockId) -> Site? {
   claim (result is none) == (copies(blocks, :with_id(id)) == 0)
-  claim if result is some(site) { block_at(blocks, site)?.id == id }
+  claim if result is some(site) { block_at(blocks, site) is some(block) and block.owns(id) }
 
   var path = List<Step>()
   index = try search(blocks, id, edit path)
@@ -236,7 +253,7 @@ fn search(blocks: [Block], id: BlockId, edit path: List<Step>) -> Size? {
   proved require path.is_empty()
   claim (result is none) == (copies(blocks, :with_id(id)) == 0)
   claim if result is some(found) {
-    list_at(blocks, path.reversed()).get(found)?.id == id
+    list_at(blocks, path.reversed()).get(found) is some(block) and block.owns(id)
   } else {
     path.is_empty()
   }
@@ -244,7 +261,7 @@ fn search(blocks: [Block], id: BlockId, edit path: List<Step>) -> Size? {
   for index, block in blocks {
     invariant path.is_empty() and copies(blocks[..index], :with_id(id)) == 0
 
-    if block.id == id { return index }
+    if block.id == id or block.socket_with_default(id) is not none { return index }
 
     for part, inside in block.contents {
       invariant path.is_empty()
@@ -361,17 +378,19 @@ pub fn graft(
   blocks.append(tail)
 }
 
-// Replaces a label of the block at `index`, in the list that `path` leads to.
+// Replaces a label of the block with this id. That's either the one at `index`, in the list that
+// `path` leads to, or one of its defaults.
 pub fn set_label(
   edit blocks: List<Block>,
   path: [Step],
   index: Size,
+  id: BlockId,
   part: Int,
   text: Str,
   extent: Extent,
 ) fails Problem {
-  claim every id: BlockId {
-    copies(blocks, :with_id(id)) == copies(old blocks, :with_id(id))
+  claim every each: BlockId {
+    copies(blocks, :with_id(each)) == copies(old blocks, :with_id(each))
   }
 
   claim if fails { identical(blocks, old blocks) }
@@ -383,6 +402,7 @@ pub fn set_label(
       edit blocks[step.block].contents[step.part],
       path[1..],
       index,
+      id,
       part,
       text,
       extent,
@@ -390,6 +410,15 @@ pub fn set_label(
   }
 
   edit block = blocks[index]
-  if block.shape.parts.get(part) is not some(:label(_, _)) { fail :no_such_label(block.id, part) }
-  block.shape.edit_value(shape => shape.parts[part] = :label(text, extent))
+  if block.socket_with_default(id) is some(socket)
+      and edit block.defaults[socket] is some(default) {
+    default.replace_label(part, text, extent)
+  } else {
+    block.replace_label(part, text, extent)
+  }
+}
+
+fn Block.replace_label(edit self, part: Int, text: Str, extent: Extent) fails Problem {
+  if @shape.parts.get(part) is not some(:label(_, _)) { fail :no_such_label(@id, part) }
+  @shape.edit_value(shape => shape.parts[part] = :label(text, extent))
 }

@@ -9,7 +9,7 @@ import ./options { Options }
 import ./problem { Problem }
 import ./scene { Marker, Scene, lay_out_stacks }
 import ./snap { choose, is_kept, is_right_choice, keeps }
-import ./stack { Stack, copies_on, is_lifted_from, lift, locate, remains_of }
+import ./stack { Stack, copies_on, is_lifted_from, lift, locate, owner_of, remains_of }
 import ./target { Target, find_targets, offers }
 
 pub type Drag {
@@ -75,12 +75,25 @@ pub spec fn Drag.spares_others(self, stacks: [Stack]) -> Bool {
 // What a drop did. There's no connection if the blocks were set down loose.
 pub data Dropped { connection: Connection?, displaced: Displaced? }
 
+// The block that's lifted by a drag from this id: the one that has it, or is showing it as a
+// default.
+pub spec fn lifted_by(stacks: [Stack], id: BlockId) -> BlockId? {
+  owner = owner_of(stacks, id) else return none
+  is_showing = any part, inside in owner.contents {
+    inside.is_empty() and owner.default_in(part)?.id == id
+  }
+
+  if owner.id == id or is_showing { owner.id } else { none }
+}
+
 pub fn Drag.new(stacks: [Stack], id: BlockId, pointer: Point, options: Options) -> Drag
     fails Problem {
   proved require every each: BlockId { copies_on(stacks, :with_id(each)) <= 1 }
-  claim succeeds == (copies_on(stacks, :with_id(id)) > 0)
+  claim succeeds == (lifted_by(stacks, id) is not none)
   claim if succeeds {
-    is_lifted_from(result.held, stacks, id) and remains_of(result.rest, stacks, id)
+    lifted_by(stacks, id) is some(block)
+      and is_lifted_from(result.held, stacks, block)
+      and remains_of(result.rest, stacks, block)
   }
 
   claim if succeeds {
@@ -88,8 +101,13 @@ pub fn Drag.new(stacks: [Stack], id: BlockId, pointer: Point, options: Options) 
   }
 
   location = locate(stacks, id)
+  chosen = location.follow(stacks)
+  if chosen.socket_with_default(id) is some(socket) and not chosen.contents[socket].is_empty() {
+    fail :hidden_default(id)
+  }
+
   source = stacks[location.stack]
-  corner = source.corner_of(id, options.style)
+  corner = source.corner_of(chosen.id, options.style)
   home = connection_at(source.blocks, location.site.path, location.site.index)
 
   var rest = copy stacks

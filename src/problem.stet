@@ -11,6 +11,8 @@ pub type Problem =
   | occupied(BlockId, Int)
   | does_not_fit(BlockId)
   | cannot_be_default(BlockId)
+  | is_default(BlockId)
+  | hidden_default(BlockId)
   | duplicate_id(BlockId)
   | empty_stack
   | out_of_range(Point)
@@ -27,6 +29,8 @@ Problem is Shown {
       :occupied(id, part) => "part {part} of block {id} is already filled"
       :does_not_fit(id) => "block {id} doesn't fit there"
       :cannot_be_default(id) => "block {id} has a socket or a mouth, so it can't be a default"
+      :is_default(id) => "block {id} is a default, so it belongs to its socket"
+      :hidden_default(id) => "block {id} is a default that's covered by a value"
       :duplicate_id(id) => "two blocks would have the id {id}"
       :empty_stack => "a stack needs at least one block"
       :out_of_range(point) => "({point.x}, {point.y}) has a coordinate beyond ±{max_coordinate}"

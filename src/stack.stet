@@ -1,7 +1,8 @@
 // The stacks that lie on the workspace. A list of them runs from back to front.
 
 import ./block {
-  Block, BlockId, Pattern, Site, block_at, copies, cut, find, has_tail, is_chain, set_label,
+  Block, BlockId, Pattern, Site, all_blocks, block_at, copies, cut, find, follow, has_tail,
+  is_chain, set_label,
 }
 import ./geometry { Extent, Point }
 import ./layout { lay_out }
@@ -33,6 +34,17 @@ pub spec fn Location.block(self, stacks: [Stack]) -> Block? {
   if @stack < stacks.size { block_at(stacks[@stack].blocks, @site) } else { none }
 }
 
+pub fn Location.follow(self, stacks: [Stack]) -> read Block {
+  claim @block(stacks) == result
+
+  follow(stacks[@stack].blocks, @site.path, @site.index)
+}
+
+// The block that has this id, or whose default does.
+pub spec fn owner_of(stacks: [Stack], id: BlockId) -> Block? {
+  stacks.flat_map(stack => all_blocks(stack.blocks)).first_where(block => block.owns(id))
+}
+
 // Says whether `blocks` are the block with this id and everything inside and below it, just as they
 // are in the stacks.
 pub spec fn is_lifted_from(blocks: [Block], stacks: [Stack], id: BlockId) -> Bool {
@@ -49,9 +61,11 @@ pub spec fn remains_of(rest: [Stack], stacks: [Stack], id: BlockId) -> Bool {
   }
 }
 
+// Finds the block that has this id, or whose default does.
 pub fn locate(stacks: [Stack], id: BlockId) -> Location fails Problem {
   claim succeeds == (copies_on(stacks, :with_id(id)) > 0)
-  claim if succeeds { result.block(stacks)?.id == id }
+  claim succeeds == (owner_of(stacks, id) is not none)
+  claim if succeeds { result.block(stacks) == owner_of(stacks, id) }
   claim if succeeds { copies(stacks[result.stack].blocks, :with_id(id)) > 0 }
 
   for index, stack in stacks {
@@ -88,7 +102,13 @@ internal fn Stack.corner_of(self, id: BlockId, style: Style) -> Point {
   block.bounds.corner()
 }
 
-internal fn Stack.set_label(edit self, site: Site, part: Int, text: Str, extent: Extent)
-    fails Problem {
-  set_label(edit @blocks, site.path, site.index, part, text, extent)
+internal fn Stack.set_label(
+  edit self,
+  site: Site,
+  id: BlockId,
+  part: Int,
+  text: Str,
+  extent: Extent,
+) fails Problem {
+  set_label(edit @blocks, site.path, site.index, id, part, text, extent)
 }

@@ -2,13 +2,13 @@
 
 import ./block { Block, BlockId, Pattern, check_chain, copies, ids_of, is_chain }
 import ./connection { Connection }
-import ./drag { Drag, Dropped }
+import ./drag { Drag, Dropped, lifted_by }
 import ./geometry { Extent, Point, max_coordinate }
 import ./join { bumps_nearby }
 import ./options { Options }
 import ./problem { Problem }
 import ./scene { Scene, lay_out_stacks }
-import ./stack { Stack, copies_on, is_lifted_from, lift, locate, remains_of }
+import ./stack { Stack, copies_on, is_lifted_from, lift, locate, owner_of, remains_of }
 
 pub type Workspace {
   pub readonly options: Options,
@@ -79,9 +79,10 @@ pub fn Workspace.add(edit self, take blocks: List<Block>, at: Point) fails Probl
   @stacks.push(Stack(at, blocks))
 }
 
-// Removes and returns a block with everything inside and below it.
+// Removes and returns a block with everything inside and below it. A default only goes with the
+// block that owns it.
 pub fn Workspace.remove(edit self, id: BlockId) -> List<Block> fails Problem {
-  claim succeeds == (old @drag is none and (old @ids).has(id))
+  claim succeeds == (old @drag is none and owner_of(old @stacks, id)?.id == id)
   claim if succeeds {
     is_lifted_from(result, old @stacks, id) and remains_of(@stacks, old @stacks, id)
   }
@@ -94,26 +95,32 @@ pub fn Workspace.remove(edit self, id: BlockId) -> List<Block> fails Problem {
 
   @check_idle()
   location = locate(@stacks, id)
+  if location.follow(@stacks).id != id { fail :is_default(id) }
+
   removed = lift(edit @stacks, location)
   forget(edit @ids, ids_of(removed))
   removed
 }
 
 // Changes the label at position `part` of one block's shape, as when someone types a number in it.
+// The block may be a default, showing or hidden.
 pub fn Workspace.set_label(edit self, id: BlockId, part: Int, text: Str, extent: Extent)
     fails Problem {
   @check_idle()
   location = locate(@stacks, id)
-  @stacks[location.stack].set_label(location.site, part, text, extent)
+  @stacks[location.stack].set_label(location.site, id, part, text, extent)
 }
 
 // Lifts a block with everything inside and below it. They keep their distance from the pointer.
+// The id of a showing default lifts the block that owns its socket.
 pub fn Workspace.start_drag(edit self, id: BlockId, pointer: Point) fails Problem {
-  claim succeeds == (old @drag is none and @ids.has(id) and is_in_range(pointer))
+  claim succeeds
+    == (old @drag is none and lifted_by(@stacks, id) is not none and is_in_range(pointer))
   claim if succeeds {
     @drag is some(drag)
-      and is_lifted_from(drag.held, @stacks, id)
-      and remains_of(drag.rest, @stacks, id)
+      and lifted_by(@stacks, id) is some(chosen)
+      and is_lifted_from(drag.held, @stacks, chosen)
+      and remains_of(drag.rest, @stacks, chosen)
   }
 
   claim identical(@stacks, old @stacks)

@@ -1,9 +1,9 @@
 // Sockets that come filled in.
 
-import snap_blocks { Block, BlockId, Displaced, Dropped, Rect, Role, Workspace }
+import snap_blocks { Block, BlockId, Displaced, Dropped, Extent, Part, Rect, Role, Workspace }
 import ./kit {
-  after_drop, at, grab, label, make, move, number, outline, outlines, plus, rect, step, variable,
-  workspace_of,
+  after_drop, at, grab, label, make, move, number, outline, outlines, plus, rect, repeat, step,
+  variable, workspace_of,
 }
 
 // A move whose default, 2, is showing.
@@ -87,4 +87,65 @@ test "a default is marked as one whether it's resting, held or in the marker" {
   grab(edit space, 4)
   space.drag_to(at(0, 40))
   expect defaults_shown(space) == [(2, :resting), (5, :marker), (5, :held)]
+}
+
+test "pressing on a default drags the block that owns it" {
+  var space = workspace_of([[plain()]])
+  expect space.scene().block_at(at(60, 15)) == 2
+
+  space.start_drag(2, at(60, 15))
+  space.drag_to(at(260, 115))
+  expect space.scene().blocks.map(block => (block.id, block.role)) == [(1, :held), (2, :held)]
+  expect defaults_shown(space) == [(2, :held)]
+
+  space.drop()
+  expect outlines(space) == ["1([2])"]
+  expect bounds(space, 1)?.corner() == at(200, 100) and bounds(space, 2)?.corner() == at(254, 108)
+}
+
+test "a drag from a nested default is just like one from its owner" {
+  sum = plus(3).with_default(0, number(4)).with_default(2, number(5))
+  inside = [step(7), plain().holding(1, [sum]), move(8).with_default(1, number(9)), step(10)]
+  var by_default = workspace_of([[step(11)], [repeat(6).holding(1, inside)]])
+  var by_owner = copy by_default
+
+  (default, owner) = each((4, 3), (5, 3), (9, 8))
+  by_default.start_drag(default, at(5, 5))
+  by_owner.start_drag(owner, at(5, 5))
+  expect by_default.scene() == by_owner.scene()
+  expect by_default.drag_to(at(500, 500)) == by_owner.drag_to(at(500, 500))
+  expect by_default.drop() == by_owner.drop() and by_default.stacks == by_owner.stacks
+}
+
+test "a hidden default can't be dragged, and no default can be removed" {
+  var space = workspace_of([[covered(), move(4).with_default(1, number(5))]])
+  before = space.stacks
+  expect space.start_drag(2, at(60, 15)) fails :hidden_default(2)
+  expect space.remove(2) fails :is_default(2)
+  expect space.remove(5) fails :is_default(5)
+  expect space.stacks == before and not space.is_dragging()
+}
+
+test "a hidden default keeps a new label through saving, and shows it when it's uncovered" {
+  var space = workspace_of([[covered()]])
+  before = space.scene()
+  wide = Extent { width: 50, height: 16 }
+  space.set_label(2, 0, "1000", wide)
+  expect space.scene() == before
+
+  var loaded = Workspace()
+  for stack in space.stacks { loaded.add(stack.blocks, stack.at) }
+  expect loaded.stacks == space.stacks
+  expect loaded.remove(3) == [variable(3)]
+
+  expect loaded.scene().block(2)?.shape.parts[0] == Part.label("1000", wide)
+  expect bounds(loaded, 2) == rect(54, 8, 66, 24) and bounds(loaded, 1)?.width == 128
+}
+
+test "typing in a showing default changes its label, and not its owner's" {
+  var space = workspace_of([[plus(1).with_default(0, number(2)).with_default(2, number(3))]])
+  wide = Extent { width: 50, height: 16 }
+  space.set_label(3, 0, "1000", wide)
+  expect space.scene().blocks.map(block => block.bounds.width) == [140, 36, 66]
+  expect space.set_label(3, 1, "", wide) fails :no_such_label(3, 1)
 }
