@@ -160,12 +160,13 @@ fn new_home(held: [Block], form: Form, connection: Connection) -> Connection? {
 
   last = try held.last()
   if last.shape.form.joins_below() and form.joins_above() { return :below(last.id) }
-  first_vacancy(last, form)
+  first_vacancy(last, form, may_cover: false) else first_vacancy(last, form, may_cover: true)
 }
 
 // Finds the first empty socket or mouth that fits, in reading order. A value may go deep into an
-// expression, but commands only go in the block's own mouths, where they still run next.
-fn first_vacancy(block: Block, form: Form) -> Connection? {
+// expression, but commands only go in the block's own mouths, where they still run next. A
+// socket that's showing a default only counts if `may_cover` is true.
+fn first_vacancy(block: Block, form: Form, may_cover: Bool) -> Connection? {
   claim if result is some(home) {
     any holder in all_in(block) { is_vacant_in(home, holder, form) }
   }
@@ -173,9 +174,10 @@ fn first_vacancy(block: Block, form: Form) -> Connection? {
   for part, inside in block.contents {
     if inside.first() is some(inner) {
       if form is :value(_) and inner.shape.form is :value(_) {
-        return first_vacancy(inner, form) else continue
+        return first_vacancy(inner, form, may_cover) else continue
       }
-    } else if block.shape.parts[part].admits(form) {
+    } else if block.shape.parts[part].admits(form)
+        and (may_cover or block.default_in(part) is none) {
       return :inside(block.id, part)
     }
   }

@@ -2,8 +2,8 @@
 
 import snap_blocks { Block, BlockId, Displaced, Dropped, Extent, Part, Rect, Role, Workspace }
 import ./kit {
-  after_drop, at, grab, label, make, move, number, outline, outlines, plus, rect, repeat, step,
-  variable, workspace_of,
+  after_drop, at, grab, label, make, move, number, outline, outlines, plus, rect, repeat, socket,
+  step, truth, variable, workspace_of,
 }
 
 // A move whose default, 2, is showing.
@@ -148,4 +148,47 @@ test "typing in a showing default changes its label, and not its owner's" {
   space.set_label(3, 0, "1000", wide)
   expect space.scene().blocks.map(block => block.bounds.width) == [140, 36, 66]
   expect space.set_label(3, 1, "", wide) fails :no_such_label(3, 1)
+}
+
+test "a displaced value covers the first default, if every socket has one" {
+  sum = plus(4).with_default(0, number(5)).with_default(2, number(6))
+  (space, displaced) = after_drop([covered()], [sum], at(54, 4))
+  expect displaced == Displaced { block: 3, fate: :reattached(:inside(4, 0)) }
+  expect outlines(space) == ["1(4(3[5]|[6])[2])"] and defaults_shown(space) == [(6, :resting)]
+  expect bounds(space, 3)?.corner() == at(62, 8) and bounds(space, 6)?.corner() == at(140, 8)
+  expect bounds(space, 1)?.width == 192
+}
+
+test "a displaced value goes in an empty socket before it covers a default" {
+  (space, displaced) = after_drop([covered()], [plus(4).with_default(0, number(5))], at(54, 4))
+  expect displaced == Displaced { block: 3, fate: :reattached(:inside(4, 2)) }
+  expect outlines(space) == ["1(4([5]|3)[2])"] and defaults_shown(space) == [(5, :resting)]
+  expect bounds(space, 3)?.corner() == at(120, 8) and bounds(space, 5)?.corner() == at(62, 8)
+  expect bounds(space, 1)?.width == 192
+}
+
+test "a displaced value looks through the whole expression for an empty socket, then a default" {
+  filled = plus(7).with_default(0, number(8)).with_default(2, number(9))
+  test_then_number =
+    make(4, :value("number"), [socket("boolean"), socket("number")]).with_default(0, truth(5))
+
+  (held, expected) = each(
+    (plus(4).holding(0, [filled]), "4(7([8]|[9])|3)"),
+    (plus(4).with_default(0, number(5)).holding(2, [plus(7)]), "4([5]|7(3|))"),
+    (plus(4).holding(0, [filled]).with_default(2, number(6)), "4(7(3[8]|[9])|[6])"),
+    (plus(4).with_default(0, number(5)).holding(2, [filled]), "4(3[5]|7([8]|[9]))"),
+    (test_then_number.with_default(1, number(6)), "4([5]|3[6])"),
+  )
+
+  (space, _) = after_drop([covered()], [held], at(54, 0))
+  expect outlines(space) == ["1({expected}[2])"]
+}
+
+test "a displaced value is bumped if each default is hidden, or its socket takes another type" {
+  held = make(4, :value("number"), [socket("boolean"), socket("number")])
+    .with_default(0, truth(5))
+    .with_default(1, number(6))
+    .holding(1, [number(7)])
+  (space, _) = after_drop([covered()], [held], at(54, 4))
+  expect outlines(space) == ["1(4([5]|7[6])[2])", "3"]
 }
