@@ -49,6 +49,11 @@ pub spec fn may_default_to(part: Part, default: Block) -> Bool {
     and every own in default.shape.parts { own is :label(_, _) | :line_break }
 }
 
+pub spec fn may_set_default(block: Block, part: Int, default: Block?) -> Bool {
+  block.shape.parts.get(part) is some(:socket(_))
+    and if default is some(value) { may_default_to(block.shape.parts[part], value) }
+}
+
 // Each block interlocks with the one above it.
 pub spec fn is_chain(blocks: [Block]) -> Bool {
   every i in 1..blocks.size {
@@ -150,12 +155,9 @@ pub fn Block.holding(take self, part: Int, take blocks: List<Block>) -> Block fa
 
 // Returns this block with a default for the socket at position `part` of its shape.
 pub fn Block.with_default(take self, part: Int, take default: Block) -> Block fails Problem {
-  @check_socket(part)
   if @default_in(part) is not none { fail :occupied(@id, part) }
-  check_default(@shape.parts[part], default)
-
-  @defaults.grow_to(@contents.size, none)
-  @defaults[part] = default
+  @check_default(part, default)
+  _ = @replace_default(part, default)
   self
 }
 
@@ -169,16 +171,25 @@ internal fn Block.socket_with_default(self, id: BlockId) -> Size? {
   @defaults.find_where(default => default?.id == id)
 }
 
-fn Block.check_socket(self, part: Int) fails Problem {
-  kind = @shape.parts.get(part) else fail :no_such_part(@id, part)
-  if kind is not :socket(_) { fail :no_such_socket(@id, part) }
+// Fails unless the part is a socket, and may have this default if one is given.
+internal fn Block.check_default(self, part: Int, default: read Block?) fails Problem {
+  claim succeeds == may_set_default(self, part, default)
+
+  socket = @shape.parts.get(part) else fail :no_such_part(@id, part)
+  if socket is not :socket(_) { fail :no_such_socket(@id, part) }
+
+  value = default else return
+  if not socket.admits(value.shape.form) { fail :does_not_fit(value.id) }
+  if value.shape.parts.any(own => own is :socket(_) | :mouth) { fail :cannot_be_default(value.id) }
 }
 
-fn check_default(socket: Part, default: Block) fails Problem {
-  if not socket.admits(default.shape.form) { fail :does_not_fit(default.id) }
-  if default.shape.parts.any(part => part is :socket(_) | :mouth) {
-    fail :cannot_be_default(default.id)
-  }
+fn Block.replace_default(edit self, part: Size, take default: Block?) -> Block? {
+  proved require may_set_default(self, part, default)
+
+  @defaults.grow_to(@contents.size, none)
+  previous = replace(edit @defaults[part], default)
+  if @defaults[part] is none and @defaults.all(each => each is none) { @defaults.clear() }
+  previous
 }
 
 pub fn check_chain(blocks: [Block]) fails Problem {
@@ -421,4 +432,20 @@ pub fn set_label(
 fn Block.replace_label(edit self, part: Int, text: Str, extent: Extent) fails Problem {
   if @shape.parts.get(part) is not some(:label(_, _)) { fail :no_such_label(@id, part) }
   @shape.edit_value(shape => shape.parts[part] = :label(text, extent))
+}
+
+// Replaces a default of the block at `index`, in the list that `path` leads to, and returns the old
+// one.
+pub fn set_default(
+  edit blocks: List<Block>,
+  path: [Step],
+  index: Size,
+  part: Size,
+  take default: Block?,
+) -> Block? {
+  proved require list_at(blocks, path).get(index) is some(block)
+    and may_set_default(block, part, default)
+
+  [step, ..] = path else return blocks[index].replace_default(part, default)
+  set_default(edit blocks[step.block].contents[step.part], path[1..], index, part, default)
 }

@@ -2,7 +2,7 @@
 
 import ./block {
   Block, BlockId, Pattern, Site, all_blocks, block_at, copies, cut, find, follow, has_tail,
-  is_chain, set_label,
+  is_chain, may_set_default, set_default, set_label,
 }
 import ./geometry { Extent, Point }
 import ./layout { lay_out }
@@ -111,4 +111,10 @@ internal fn Stack.set_label(
   extent: Extent,
 ) fails Problem {
   set_label(edit @blocks, site.path, site.index, id, part, text, extent)
+}
+
+internal fn Stack.set_default(edit self, site: Site, part: Size, take default: Block?) -> Block? {
+  proved require block_at(@blocks, site) is some(block) and may_set_default(block, part, default)
+
+  set_default(edit @blocks, site.path, site.index, part, default)
 }

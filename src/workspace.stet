@@ -111,6 +111,29 @@ pub fn Workspace.set_label(edit self, id: BlockId, part: Int, text: Str, extent:
   @stacks[location.stack].set_label(location.site, id, part, text, extent)
 }
 
+// Sets or replaces the default of the socket at position `part` of one block's shape, or clears it
+// if `default` is none. Returns the old one, whose id is freed. A value in the socket stays.
+pub fn Workspace.set_default(
+  edit self,
+  id: BlockId,
+  part: Int,
+  take default: Block?,
+) -> ignorable Block? fails Problem {
+  @check_idle()
+  location = locate(@stacks, id)
+  owner = location.follow(@stacks)
+  if owner.id != id { fail :is_default(id) }
+  owner.check_default(part, default)
+
+  old_id = owner.default_in(part)?.id
+  new_id = default?.id
+  if new_id is some(taken) and new_id != old_id and @ids.has(taken) { fail :duplicate_id(taken) }
+
+  if old_id is some(freed) { @ids.swap_remove(freed) }
+  if new_id is some(taken) { @ids.add(taken) }
+  @stacks[location.stack].set_default(location.site, part, default)
+}
+
 // Lifts a block with everything inside and below it. They keep their distance from the pointer.
 // The id of a showing default lifts the block that owns its socket.
 pub fn Workspace.start_drag(edit self, id: BlockId, pointer: Point) fails Problem {

@@ -192,3 +192,61 @@ test "a displaced value is bumped if each default is hidden, or its socket takes
   (space, _) = after_drop([covered()], [held], at(54, 4))
   expect outlines(space) == ["1(4([5]|7[6])[2])", "3"]
 }
+
+test "a default can be replaced by one with the same id, and cleared" {
+  var space = workspace_of([[plain()]])
+  wide = make(2, :value("number"), [label(50)])
+  expect space.set_default(1, 1, wide) == number(2)
+  expect bounds(space, 1)?.width == 128
+  expect space.add([step(2)], at(0, 0)) fails :duplicate_id(2)
+
+  expect space.set_default(1, 1, none) == wide
+  expect space.stacks[0].blocks == [move(1)] and bounds(space, 1)?.width == 94
+  expect space.set_default(1, 1, none) is none
+  space.add([step(2)], at(0, 0))
+}
+
+test "setting a default keeps the value in its socket, takes the new id and frees the old one" {
+  var space = workspace_of([[step(9)], [repeat(8).holding(1, [move(1).holding(1, [variable(3)])])]])
+  expect space.set_default(1, 1, number(2)) is none
+  expect space.stacks[1].blocks == [repeat(8).holding(1, [covered()])]
+
+  expect space.set_default(1, 1, number(4)) == number(2)
+  expect space.add([step(4)], at(0, 0)) fails :duplicate_id(4)
+  space.add([number(2)], at(0, 0))
+  expect outlines(space) == ["9", "8(1(3[4]))", "2"]
+}
+
+test "a call that's refused leaves a covered default as it was" {
+  var space = workspace_of([[covered()]])
+  before = space.stacks
+  text = make(4, :value("text"), [label(20)])
+
+  expect space.add([number(2)], at(0, 0)) fails :duplicate_id(2)
+  expect space.start_drag(2, at(60, 15)) fails :hidden_default(2)
+  expect space.remove(2) fails :is_default(2)
+  expect space.set_default(1, 0, number(4)) fails :no_such_socket(1, 0)
+  expect space.set_default(1, 1, text) fails :does_not_fit(4)
+  expect space.set_default(1, 1, plus(4)) fails :cannot_be_default(4)
+  expect space.set_default(1, 1, number(3)) fails :duplicate_id(3)
+  expect space.stacks == before and not space.is_dragging()
+
+  expect space.remove(1) == [covered()]
+  space.add([number(2)], at(0, 0))
+}
+
+test "a default is only set or cleared in a socket that's there, and never during a drag" {
+  var space = workspace_of([[plus(1).with_default(0, number(2)).with_default(2, number(3))]])
+  before = space.stacks
+  expect space.set_default(1, 0, number(each(1, 3))) fails :duplicate_id(_)
+
+  default: Block? = each(number(4), none)
+  expect space.set_default(9, 0, default) fails :no_such_block(9)
+  expect space.set_default(1, each(-1, 3), default) fails :no_such_part(1, _)
+  expect space.set_default(1, 1, default) fails :no_such_socket(1, 1)
+  expect space.set_default(2, 0, default) fails :is_default(2)
+
+  grab(edit space, 1)
+  expect space.set_default(1, 0, default) fails :drag_in_progress
+  expect space.stacks == before
+}
