@@ -5,26 +5,52 @@ import snap_blocks { Block, BlockId, Connection, Point, Scene, Shape, Stack }
 
 pub type Link = loose | under(BlockId) | in_part(BlockId, Int)
 
-pub data Model { shapes: Map<BlockId, Shape>, links: Map<BlockId, Link> }
+// A default has a shape, but no link. It's in `defaults`, with the socket that it belongs to.
+pub data Model {
+  shapes: Map<BlockId, Shape>,
+  links: Map<BlockId, Link>,
+  defaults: Map<BlockId, Link>,
+}
 
 pub fn model_of(stacks: [Stack]) -> Model {
-  var model = Model { shapes: Map(), links: Map() }
+  var model = Model { shapes: Map(), links: Map(), defaults: Map() }
   for stack in stacks { model.read_blocks(stack.blocks, :loose) }
   model
 }
 
 fn Model.read_blocks(edit self, blocks: [Block], first_link: Link) {
   for i, block in blocks {
-    if @links.has(block.id) { panic("block {block.id} is there twice") }
-    @shapes[block.id] = Shape {
-      name: block.shape.name,
-      form: block.shape.form,
-      parts: block.shape.parts,
-    }
-
+    @read_shape(block)
     @links[block.id] = if i == 0 { first_link } else { :under(blocks[i - 1].id) }
-    for part, inside in block.contents { @read_blocks(inside, :in_part(block.id, part)) }
+    for part, inside in block.contents {
+      @read_blocks(inside, :in_part(block.id, part))
+      default = block.default_in(part) else continue
+      @read_shape(default)
+      @defaults[default.id] = :in_part(block.id, part)
+    }
   }
+}
+
+fn Model.read_shape(edit self, block: Block) {
+  if @shapes.has(block.id) { panic("block {block.id} is there twice") }
+  @shapes[block.id] = Shape {
+    name: block.shape.name,
+    form: block.shape.form,
+    parts: block.shape.parts,
+  }
+}
+
+pub fn Model.default_of(self, place: Link) -> BlockId? {
+  @defaults.keys().first_where(id => @defaults[id] == place)
+}
+
+pub fn Model.is_hidden(self, id: BlockId) -> Bool {
+  @defaults.get(id) is some(place) and @occupant(place) is not none
+}
+
+// Returns the block that's lifted when someone presses on this one.
+pub fn Model.owner(self, id: BlockId) -> BlockId {
+  if @defaults.get(id) is some(:in_part(owner, _)) { owner } else { id }
 }
 
 fn Model.occupant(self, place: Link) -> BlockId? {
@@ -53,7 +79,9 @@ fn Model.fits(self, id: BlockId, place: Link) -> Bool {
   }
 }
 
-pub fn Model.everything_fits(self) -> Bool { @links.all((id, link) => @fits(id, link)) }
+pub fn Model.everything_fits(self) -> Bool {
+  @links.all((id, link) => @fits(id, link)) and @defaults.all((id, link) => @fits(id, link))
+}
 
 // Detaches a block, and returns the connection that it had.
 pub fn Model.lift(edit self, held: BlockId) -> Connection? {
@@ -72,6 +100,7 @@ pub fn Model.offers(self, held: BlockId, resting: Scene, lifted: Scene) -> Map<C
 
   var offers = Map<Connection, Point>()
   for block in resting.blocks {
+    if @defaults.has(block.id) { continue }
     if @hangs_from(block.id, held) { panic("block {block.id} should have been lifted") }
     Point { x, y } = block.bounds.corner()
 
@@ -118,7 +147,8 @@ pub fn Model.join(edit self, held: BlockId, connection: Connection) -> BlockId? 
     last = @last_below(held)
     var homes: List<Link> = [:under(last)] + @parts_of(last, @shapes[id].form is :value(_))
     if connection is :around(_, mouth) { homes = [:in_part(held, mouth)] }
-    @links[id] = homes.first_where(home => @occupant(home) is none and @fits(id, home)) else :loose
+    homes.retain(home => @occupant(home) is none and @fits(id, home))
+    @links[id] = homes.first_where(home => @default_of(home) is none) else homes.first() else :loose
   }
 
   @links[held] = place
@@ -136,4 +166,31 @@ fn Model.parts_of(self, id: BlockId, is_deep: Bool) -> List<Link> {
   }
 
   places
+}
+
+// Gives a part this default, or none, and says whether that's allowed. If not, nothing changes.
+pub fn Model.set_default(edit self, owner: BlockId, part: Int, default: Block?) -> Bool {
+  if not @links.has(owner) or @shapes[owner].parts.get(part) is not some(:socket(_)) {
+    return false
+  }
+
+  place = Link.in_part(owner, part)
+  var next = copy self
+  if @default_of(place) is some(previous) {
+    next.shapes.swap_remove(previous)
+    next.defaults.swap_remove(previous)
+  }
+
+  if default is some(block) {
+    if next.shapes.has(block.id) or block.shape.parts.any(own => own is :socket(_) | :mouth) {
+      return false
+    }
+
+    next.read_shape(block)
+    next.defaults[block.id] = place
+    if not next.fits(block.id, place) { return false }
+  }
+
+  self = next
+  true
 }

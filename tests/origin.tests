@@ -8,7 +8,13 @@ import ./kit { at, grab, make, workspace_of }
 const far_away = Point { x: -5000, y: -5000 }
 
 // Makes a block with a label of any height, and perhaps more blocks in its socket and its mouth.
-fn grow(edit rng: random.Rng, edit count: BlockId, is_value: Bool, depth: Int) -> Block {
+fn grow(
+  edit rng: random.Rng,
+  edit count: BlockId,
+  is_value: Bool,
+  depth: Int,
+  has_defaults: Bool,
+) -> Block {
   extent = Extent { width: 20, height: rng.below(200) }
   var block = make(count, if is_value { :value("number") } else { :command }, [
     :label("", extent),
@@ -17,9 +23,14 @@ fn grow(edit rng: random.Rng, edit count: BlockId, is_value: Bool, depth: Int) -
   ])
 
   count += 1
+  if has_defaults and rng.chance(0.7) {
+    size = Extent { width: rng.below(200), height: rng.below(200) }
+    block = block.with_default(1, make(-count, :value("number"), [:label("", size)]))
+  }
+
   for part in [1, 2] {
     if depth > 0 and rng.chance(0.7) {
-      block = block.holding(part, [grow(edit rng, edit count, part == 1, depth - 1)])
+      block = block.holding(part, [grow(edit rng, edit count, part == 1, depth - 1, has_defaults)])
     }
   }
 
@@ -31,8 +42,11 @@ test "blocks that have left their place snap just as if they'd come from a shelf
   reach: u8,
   switch_margin: u8,
 ) {
+  has_defaults = each(false, true)
   var rng = random.new(seed), count = 0, script = List<Block>()
-  for _ in 0..3 { script.push(grow(edit rng, edit count, false, 3)) }
+  for _ in 0..3 {
+    script.push(grow(edit rng, edit count, false, 3, has_defaults))
+  }
 
   var direct = workspace_of([script], Options { reach, switch_margin })
   held = rng.below(count)

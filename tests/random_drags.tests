@@ -1,12 +1,14 @@
 // Plays long sessions of drags, and compares every preview and drop with the model.
 
 import random
-import snap_blocks { BlockId, Connection, Dropped, Options, Point, Scene, Style, Workspace }
+import snap_blocks {
+  Block, BlockId, Connection, Dropped, Extent, Options, Point, Scene, Style, Workspace,
+}
 import ./kit {
   at, corner_of, forever, if_else, label, make, move, number, plus, repeat, say, socket, start,
   step, stop, truth,
 }
-import ./model { model_of }
+import ./model { Model, model_of }
 import ./placement { check_bump, check_stacks }
 
 const block_count = 20
@@ -62,16 +64,19 @@ fn check_preview(
 
 // Drags one block past a few connections and drops it.
 fn drag_at_random(edit space: Workspace, edit rng: random.Rng) -> Dropped {
-  held = rng.below(block_count)
+  var model = model_of(space.stacks)
+  pressed = rng.choice(model.shapes.keys().filter(id => not model.is_hidden(id)))
+    else panic("there are blocks")
+  held = model.owner(pressed)
   var rest = copy space, lifted = Workspace(space.options)
   lifted.add(rest.remove(held), at(0, 0))
 
-  var model = model_of(space.stacks), corner = corner_of(space, held)
+  var corner = corner_of(space, held)
   var previewed = model.lift(held)
   var origin = previewed.map(_ => corner)
   offers = model.offers(held, rest.scene(), lifted.scene())
 
-  space.start_drag(held, corner)
+  space.start_drag(pressed, corner)
   for _ in 0..rng.below(6) {
     aim = if rng.chance(0.5) { rng.choice(offers.values()) else corner } else { corner }
     corner = aim.plus(at(rng.between(-20, 20), rng.between(-20, 20)))
@@ -97,6 +102,7 @@ fn drag_at_random(edit space: Workspace, edit rng: random.Rng) -> Dropped {
   expect previewed is not none or corner_of(space, held) == corner
   check_as_shown(shown, space.scene(), dropped)
   check_stacks(rest, space, held, dropped)
+  check_defaults(space.scene(), model)
 
   if dropped.displaced is some(other) {
     match other.fate {
@@ -118,8 +124,53 @@ fn check_as_shown(shown: Scene, after: Scene, dropped: Dropped) {
   expect shown.marker?.displaced == dropped.displaced
 
   promised = shown.blocks.filter(block => shown.marker is none or block.role is not :held)
-  expect promised.map(block => (block.id, block.bounds))
-    == after.blocks.map(block => (block.id, block.bounds))
+  expect promised.map(block => (block.id, block.bounds, block.is_default))
+    == after.blocks.map(block => (block.id, block.bounds, block.is_default))
+}
+
+// Everything is drawn once but the hidden defaults, and a showing default fills its socket.
+fn check_defaults(scene: Scene, model: Model) {
+  expect scene.blocks.map(block => block.id).sorted()
+    == model.shapes.keys().filter(id => not model.is_hidden(id)).sorted()
+
+  for block in scene.blocks {
+    expect block.is_default == model.defaults.has(block.id)
+    expect block.shape.parts == model.shapes[block.id].parts
+    if model.defaults.get(block.id) is some(:in_part(owner, part)) {
+      expect scene.block(owner)?.parts[part] == block.bounds
+    }
+  }
+}
+
+// Tries to set or clear a default, which is often refused, and then types in one.
+fn edit_at_random(edit space: Workspace, edit rng: random.Rng) {
+  var model = model_of(space.stacks)
+  owner = rng.below(block_count + 2)
+  part = rng.below(3)
+  previous = model.default_of(:in_part(owner, part))
+  id = if rng.chance(0.3) { previous else 0 } else { rng.below(3 * block_count) }
+  kinds: List<Block?> = [number(id), number(id), truth(id), plus(id), none]
+  default = kinds[rng.below(kinds.size)]
+
+  if model.set_default(owner, part, default) {
+    expect space.set_default(owner, part, default)?.id == previous
+  } else {
+    expect space.set_default(owner, part, default) fails _
+  }
+
+  if rng.choice(model.defaults.keys()) is some(typed) {
+    extent = Extent { width: rng.below(120), height: rng.below(120) }
+    space.set_label(typed, 0, "typed", extent)
+    model.shapes[typed].parts[0] = :label("typed", extent)
+
+    expect space.remove(typed) fails :is_default(_)
+    if model.is_hidden(typed) {
+      expect space.start_drag(typed, at(0, 0)) fails :hidden_default(_)
+    }
+  }
+
+  expect model_of(space.stacks) == model
+  check_defaults(space.scene(), model)
 }
 
 test "random drags agree with the model" (
@@ -139,6 +190,37 @@ test "random drags agree with the model in any style" (seed: u64, style: Style) 
   var rng = random.new(seed)
   var space = scattered_blocks(edit rng, Options { style })
   for _ in 0..25 { _ = drag_at_random(edit space, edit rng) }
+}
+
+test "random drags and changes of default agree with the model" (seed: u64, style: Style) {
+  var rng = random.new(seed)
+  var space =
+    scattered_blocks(edit rng, if rng.chance(0.5) { Options { style } } else { Options {} })
+  for _ in 0..40 { edit_at_random(edit space, edit rng) }
+  for _ in 0..15 {
+    _ = drag_at_random(edit space, edit rng)
+    edit_at_random(edit space, edit rng)
+  }
+}
+
+test "long sessions with defaults agree with the model, and give a value every kind of fate" {
+  var seen = Set<Text>()
+  for seed in 0..10 {
+    var rng = random.new(u64(seed))
+    var space = scattered_blocks(edit rng, Options {})
+    for _ in 0..200 {
+      edit_at_random(edit space, edit rng)
+      dropped = drag_at_random(edit space, edit rng)
+      other = dropped.displaced else continue
+
+      model = model_of(space.stacks)
+      if model.shapes[other.block].form is not :value(_) { continue }
+      is_covering = model.default_of(model.links[other.block]) is not none
+      seen.add(if is_covering { "covering" } else { kind_of(dropped) })
+    }
+  }
+
+  expect seen.keys().sorted() == ["covering", "inside, bumped", "inside, inside"]
 }
 
 test "long sessions agree with the model, and meet every kind of connection and fate" {
