@@ -1,6 +1,8 @@
 // Trees of blocks. A block owns the blocks inside it, and a list owns the blocks of a stack. There
 // are no links, so a cycle can't be written down.
 
+part proofs/block
+
 import ./geometry { Extent }
 import ./problem { Problem }
 import ./shape { Form, Part, Shape }
@@ -44,14 +46,28 @@ pub spec fn may_hold(part: Part, blocks: [Block]) -> Bool {
 }
 
 pub spec fn may_default_to(part: Part, default: Block) -> Bool {
-  part is :socket(_)
-    and may_hold(part, [default])
-    and every own in default.shape.parts { own is :label(_, _) | :line_break }
+  part is :socket(_) and may_hold(part, [default]) and is_leaf(default)
+}
+
+// It's a value with no socket or mouth.
+pub spec fn is_leaf(block: Block) -> Bool {
+  block.shape.form is :value(_)
+    and every part in block.shape.parts { part is :label(_, _) | :line_break }
 }
 
 pub spec fn may_set_default(block: Block, part: Int, default: Block?) -> Bool {
   block.shape.parts.get(part) is some(:socket(_))
     and if default is some(value) { may_default_to(block.shape.parts[part], value) }
+}
+
+// Says whether `block` is `before` with this default in one part, and no other change.
+pub spec fn has_new_default(block: Block, before: Block, part: Int, default: Block?) -> Bool {
+  block.id == before.id
+    and block.shape == before.shape
+    and block.contents == before.contents
+    and every i in 0..block.contents.size {
+      block.default_in(i) == if i == part { default } else { before.default_in(i) }
+    }
 }
 
 // Each block interlocks with the one above it.
@@ -76,18 +92,20 @@ pub spec fn drawn(blocks: [Block], is_default: Bool) -> [Drawn] {
 }
 
 spec fn drawn_for(block: Block, is_default: Bool) -> [Drawn] {
-  [Drawn { block, is_default }]
-    + range_list(0, block.contents.size).flat_map(i => drawn_in(block, i))
+  [Drawn { block, is_default }] + drawn_inside(block, block.contents.size)
 }
 
-// A part shows what it holds, or else its default, and never both.
-pub spec fn drawn_in(block: Block, part: Int) -> [Drawn] {
-  inside = block.contents.get(part) else return []
-  if inside.is_empty() and block.default_in(part) is some(default) {
-    return [Drawn { block: default, is_default: true }]
-  }
+// What's drawn in a block's first `count` parts. Each shows what it holds, or else its default, and
+// never both.
+pub spec fn drawn_inside(block: Block, count: Int) -> [Drawn] {
+  if not 0 < count <= block.contents.size { return [] }
 
-  drawn(inside, false)
+  part = count - 1
+  if block.contents[part].is_empty() and block.default_in(part) is some(default) {
+    drawn_inside(block, part) + [Drawn { block: default, is_default: true }]
+  } else {
+    drawn_inside(block, part) + block.contents[part].flat_map(inner => drawn_for(inner, false))
+  }
 }
 
 // Which blocks to count. A shape includes the text and the size of each label.
@@ -155,6 +173,10 @@ pub fn Block.holding(take self, part: Int, take blocks: List<Block>) -> Block fa
 
 // Returns this block with a default for the socket at position `part` of its shape.
 pub fn Block.with_default(take self, part: Int, take default: Block) -> Block fails Problem {
+  claim succeeds
+    == ((old self).default_in(part) is none and may_set_default(old self, part, old default))
+  claim if succeeds { has_new_default(result, old self, part, old default) }
+
   if @default_in(part) is not none { fail :occupied(@id, part) }
   @check_default(part, default)
   _ = @replace_default(part, default)
@@ -168,6 +190,11 @@ pub fn Block.default_in(self, part: Int) -> read Block? {
 
 // Returns the position of the socket whose default has this id.
 internal fn Block.socket_with_default(self, id: BlockId) -> Size? {
+  claim if Pattern.with_id(id).matches(self) <= 1 and result is some(socket) {
+    @id != id
+      and every part in 0..@contents.size { (@default_in(part)?.id == id) == (part == socket) }
+  }
+
   @defaults.find_where(default => default?.id == id)
 }
 
@@ -185,6 +212,12 @@ internal fn Block.check_default(self, part: Int, default: read Block?) fails Pro
 
 fn Block.replace_default(edit self, part: Size, take default: Block?) -> Block? {
   proved require may_set_default(self, part, default)
+  claim result == (old self).default_in(part)
+  claim has_new_default(self, old self, part, old default)
+  claim every id: BlockId {
+    Pattern.with_id(id).matches(self) + Int(result?.id == id)
+      == Pattern.with_id(id).matches(old self) + Int((old default)?.id == id)
+  }
 
   @defaults.grow_to(@contents.size, none)
   previous = replace(edit @defaults[part], default)
@@ -311,8 +344,15 @@ fn collect_ids(blocks: [Block], edit ids: List<BlockId>) {
     }
 
     ids.push(block.id)
-    for each in block.defaults {
-      if each is some(default) { ids.push(default.id) }
+    spec before_defaults = ids
+    for part, slot in block.defaults {
+      invariant every id: BlockId {
+        ids.count(each => each == id)
+          == before_defaults.count(each => each == id)
+            + block.defaults[..part].count(default => default?.id == id)
+      }
+
+      if slot is some(default) { ids.push(default.id) }
     }
 
     spec before = ids
@@ -445,6 +485,23 @@ pub fn set_default(
 ) -> Block? {
   proved require list_at(blocks, path).get(index) is some(block)
     and may_set_default(block, part, default)
+  claim list_at(old blocks, path).get(index) is some(before)
+    and list_at(blocks, path).get(index) is some(after)
+    and result == before.default_in(part)
+    and has_new_default(after, before, part, old default)
+    and every pattern: Pattern {
+      copies(blocks, pattern) + pattern.matches(before)
+        == copies(old blocks, pattern) + pattern.matches(after)
+    }
+
+  claim if result is some(previous) { copies(old blocks, :with_id(previous.id)) > 0 }
+  claim every id: BlockId {
+    copies(blocks, :with_id(id)) + Int(result?.id == id)
+      == copies(old blocks, :with_id(id)) + Int((old default)?.id == id)
+  }
+
+  claim blocks.size == (old blocks).size
+  claim every i in 0..blocks.size { blocks[i].shape.form == (old blocks)[i].shape.form }
 
   [step, ..] = path else return blocks[index].replace_default(part, default)
   set_default(edit blocks[step.block].contents[step.part], path[1..], index, part, default)

@@ -1,13 +1,13 @@
 // A drag in progress. It works on its own copy of the stacks, so that giving it up undoes nothing.
 
-import ./block { Block, BlockId, Pattern, copies, ids_of, is_chain }
+import ./block { Block, BlockId, Pattern, copies, drawn, ids_of, is_chain }
 import ./connection { Connection, connection_at }
 import ./geometry { Point, Rect }
 import ./join { Displaced, bumps_nearby, join, only_joins }
-import ./layout { Placed, lay_out }
+import ./layout { Placed, lay_out, shows }
 import ./options { Options }
 import ./problem { Problem }
-import ./scene { Marker, Scene, lay_out_stacks }
+import ./scene { Marker, Scene, drawn_on, lay_out_stacks }
 import ./snap { choose, is_kept, is_right_choice, keeps }
 import ./stack { Stack, copies_on, is_lifted_from, lift, locate, owner_of, remains_of }
 import ./target { Target, find_targets, offers }
@@ -158,7 +158,16 @@ pub fn Drag.outcome(self, options: Options) -> (List<Stack>, Dropped) {
   (stacks, Dropped { connection: @connection(), displaced })
 }
 
+// Says whether `placed` has the stacks as they'd be after a previewed drop, and then the held
+// blocks.
+pub spec fn Drag.is_shown_by(self, placed: [Placed], options: Options) -> Bool {
+  if @previewed is none { return shows(placed, drawn_on(@rest) + drawn(@held, false)) }
+  if @outcome(options) returns outcome { shows(placed, drawn_on(outcome.0) + drawn(@held, false)) }
+}
+
 pub fn Drag.scene(self, options: Options) -> Scene {
+  claim @is_shown_by(result.blocks, options)
+
   var scene = @scene_underneath(options)
   for block in take lay_out(@held, @corner, options.style) {
     scene.blocks.push(Placed { ..block, role: :held })
@@ -169,6 +178,8 @@ pub fn Drag.scene(self, options: Options) -> Scene {
 
 // The preview is drawn from the outcome itself, so a drop can't do anything else.
 fn Drag.scene_underneath(self, options: Options) -> Scene {
+  claim shows(result.blocks, drawn_on(if @previewed is none { @rest } else { @outcome(options).0 }))
+
   connection = @connection() else return Scene { blocks: lay_out_stacks(@rest, options.style) }
   (stacks, dropped) = @outcome(options)
 

@@ -3,8 +3,9 @@
 part proofs/join
 
 import ./block {
-  Block, BlockId, Pattern, Site, Step, all_blocks, all_in, block_at, copies, copies_in, cut, drawn,
-  find, graft, is_chain, list_at, may_go_at, may_hold,
+  Block, BlockId, Pattern, Site, Step, all_blocks, all_in, block_at, copies, copies_are_listed, cut,
+  drawn, drawn_is_listed, find, first_is_drawn_first, found_at_top, found_is_counted,
+  found_is_only_one, graft, is_chain, is_leaf, list_at, may_go_at, may_hold,
 }
 import ./bump { is_best_slide, set_aside }
 import ./connection { Connection }
@@ -91,7 +92,7 @@ pub fn join(
 
   first = loose.first() else return reattached
   id = first.id
-  proof found_is_listed(loose, [], 0)
+  proof found_is_counted(loose, [], 0, :with_id(id))
   corner = bump(edit stacks, loose, joined.corner_of(id, options.style), options)
   Displaced { block: id, fate: :bumped(corner) }
 }

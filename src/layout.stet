@@ -1,6 +1,6 @@
 // Works out where every block of a stack is.
 
-import ./block { Block, BlockId, Drawn, drawn, drawn_in }
+import ./block { Block, BlockId, Drawn, drawn, drawn_inside, leaf_is_drawn_alone }
 import ./geometry { Point, Rect }
 import ./outline { Style, arrange }
 import ./shape { Part, Shape }
@@ -98,13 +98,14 @@ fn measure(
     spec before = placed
     for part, inside in block.contents {
       invariant before.is_prefix_of(placed)
-      invariant shows(placed[before.size..], range_list(0, part).flat_map(i => drawn_in(block, i)))
+      invariant shows(placed[before.size..], drawn_inside(block, part))
 
       here = Holder { block: position, part }
       parts.push(
         if not inside.is_empty() {
           measure(inside, here, style, edit placed, edit holders)
         } else if block.default_in(part) is some(default) {
+          proof leaf_is_drawn_alone(default)
           measure([default], here, style, edit placed, edit holders, is_default: true)
         } else {
           size_when_empty(block.shape.parts[part], style)

@@ -1,10 +1,10 @@
 // What an editor draws.
 
-import ./block { BlockId }
+import ./block { BlockId, Drawn, drawn }
 import ./connection { Connection }
 import ./geometry { Point, Rect }
 import ./join { Displaced }
-import ./layout { Placed, lay_out }
+import ./layout { Placed, lay_out, shows }
 import ./outline { Style }
 import ./stack { Stack }
 
@@ -18,7 +18,13 @@ pub data Scene {
 // What dropping the held blocks would do. `bounds` surrounds the place where they'd land.
 pub data Marker { connection: Connection, bounds: Rect, displaced: Displaced? }
 
+pub spec fn drawn_on(stacks: [Stack]) -> [Drawn] {
+  stacks.flat_map(stack => drawn(stack.blocks, false))
+}
+
 pub fn lay_out_stacks(stacks: [Stack], style: Style) -> List<Placed> {
+  claim shows(result, drawn_on(stacks))
+
   stacks.flat_map(stack => lay_out(stack.blocks, stack.at, style))
 }
 

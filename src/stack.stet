@@ -1,8 +1,11 @@
 // The stacks that lie on the workspace. A list of them runs from back to front.
 
+part proofs/stack
+
 import ./block {
-  Block, BlockId, Pattern, Site, all_blocks, block_at, copies, cut, find, follow, has_tail,
-  is_chain, may_set_default, set_default, set_label,
+  Block, BlockId, Pattern, Site, all_blocks, block_at, copies, copies_are_listed, found_is_counted,
+  found_is_listed, has_one_owner, matching, cut, find, follow, has_new_default, has_tail, is_chain,
+  may_set_default, set_default, set_label,
 }
 import ./geometry { Extent, Point }
 import ./layout { lay_out }
@@ -42,8 +45,10 @@ pub fn Location.follow(self, stacks: [Stack]) -> read Block {
 
 // The block that has this id, or whose default does.
 pub spec fn owner_of(stacks: [Stack], id: BlockId) -> Block? {
-  stacks.flat_map(stack => all_blocks(stack.blocks)).first_where(block => block.owns(id))
+  all_on(stacks).first_where(block => block.owns(id))
 }
+
+spec fn all_on(stacks: [Stack]) -> [Block] { stacks.flat_map(stack => all_blocks(stack.blocks)) }
 
 // Says whether `blocks` are the block with this id and everything inside and below it, just as they
 // are in the stacks.
@@ -63,13 +68,27 @@ pub spec fn remains_of(rest: [Stack], stacks: [Stack], id: BlockId) -> Bool {
 
 // Finds the block that has this id, or whose default does.
 pub fn locate(stacks: [Stack], id: BlockId) -> Location fails Problem {
+  proved require copies_on(stacks, :with_id(id)) <= 1
   claim succeeds == (copies_on(stacks, :with_id(id)) > 0)
   claim succeeds == (owner_of(stacks, id) is not none)
   claim if succeeds { result.block(stacks) == owner_of(stacks, id) }
-  claim if succeeds { copies(stacks[result.stack].blocks, :with_id(id)) > 0 }
+  claim if succeeds {
+    result.block(stacks) is some(block)
+      and block.owns(id)
+      and copies(stacks[result.stack].blocks, :with_id(block.id)) > 0
+  }
 
+  claim if succeeds { copies(stacks[result.stack].blocks, :with_id(id)) > 0 }
+  claim if succeeds {
+    result.block(stacks) is some(block) and Pattern.with_id(id).matches(block) == 1
+  }
+
+  proof owner_exists(stacks, id)
   for index, stack in stacks {
-    if find(stack.blocks, id) is some(site) { return Location { stack: index, site } }
+    if find(stack.blocks, id) is some(site) {
+      proof found_is_owner(stacks, Location { stack: index, site }, id)
+      return Location { stack: index, site }
+    }
   }
 
   fail :no_such_block(id)
@@ -115,6 +134,20 @@ internal fn Stack.set_label(
 
 internal fn Stack.set_default(edit self, site: Site, part: Size, take default: Block?) -> Block? {
   proved require block_at(@blocks, site) is some(block) and may_set_default(block, part, default)
+  claim block_at(old @blocks, site) is some(before)
+    and block_at(@blocks, site) is some(after)
+    and result == before.default_in(part)
+    and has_new_default(after, before, part, old default)
+    and every pattern: Pattern {
+      copies(@blocks, pattern) + pattern.matches(before)
+        == copies(old @blocks, pattern) + pattern.matches(after)
+    }
+
+  claim if result is some(previous) { copies(old @blocks, :with_id(previous.id)) > 0 }
+  claim every id: BlockId {
+    copies(@blocks, :with_id(id)) + Int(result?.id == id)
+      == copies(old @blocks, :with_id(id)) + Int((old default)?.id == id)
+  }
 
   set_default(edit @blocks, site.path, site.index, part, default)
 }

@@ -1,14 +1,19 @@
 // The stacks of an editor, and the calls that change them.
 
-import ./block { Block, BlockId, Pattern, check_chain, copies, ids_of, is_chain }
+import ./block {
+  Block, BlockId, Pattern, check_chain, copies, has_new_default, ids_of, is_chain, may_set_default,
+}
 import ./connection { Connection }
 import ./drag { Drag, Dropped, lifted_by }
 import ./geometry { Extent, Point, max_coordinate }
 import ./join { bumps_nearby }
+import ./layout { shows }
 import ./options { Options }
 import ./problem { Problem }
-import ./scene { Scene, lay_out_stacks }
-import ./stack { Stack, copies_on, is_lifted_from, lift, locate, owner_of, remains_of }
+import ./scene { Scene, drawn_on, lay_out_stacks }
+import ./stack {
+  Stack, copies_on, found_is_owner, is_lifted_from, lift, locate, owner_of, remains_of,
+}
 
 pub type Workspace {
   pub readonly options: Options,
@@ -119,6 +124,27 @@ pub fn Workspace.set_default(
   part: Int,
   take default: Block?,
 ) -> ignorable Block? fails Problem {
+  claim succeeds
+    == (old @drag is none
+      and owner_of(old @stacks, id) is some(before)
+      and before.id == id
+      and may_set_default(before, part, old default)
+      and if old default is some(new) {
+        copies_on(old @stacks, :with_id(new.id)) == 0 or before.default_in(part)?.id == new.id
+      })
+
+  // No other block or default is added, lost or changed.
+  claim if succeeds {
+    owner_of(old @stacks, id) is some(before)
+      and owner_of(@stacks, id) is some(after)
+      and result == before.default_in(part)
+      and has_new_default(after, before, part, old default)
+      and every pattern: Pattern {
+        copies_on(@stacks, pattern) + pattern.matches(before)
+          == copies_on(old @stacks, pattern) + pattern.matches(after)
+      }
+  }
+
   @check_idle()
   location = locate(@stacks, id)
   owner = location.follow(@stacks)
@@ -129,9 +155,18 @@ pub fn Workspace.set_default(
   new_id = default?.id
   if new_id is some(taken) and new_id != old_id and @ids.has(taken) { fail :duplicate_id(taken) }
 
+  previous = @stacks[location.stack].set_default(location.site, part, default)
+  prove every each: BlockId {
+    copies_on(@stacks, :with_id(each)) + Int(old_id == each)
+      == copies_on(old @stacks, :with_id(each)) + Int(new_id == each)
+  }
+
+  prove if old_id is some(freed) { @ids.has(freed) }
+
   if old_id is some(freed) { @ids.swap_remove(freed) }
   if new_id is some(taken) { @ids.add(taken) }
-  @stacks[location.stack].set_default(location.site, part, default)
+  proof found_is_owner(@stacks, location, id)
+  previous
 }
 
 // Lifts a block with everything inside and below it. They keep their distance from the pointer.
@@ -210,6 +245,13 @@ pub fn Workspace.is_dragging(self) -> Bool { @drag is not none }
 
 // Returns every block's rectangles, and the insertion marker if a connection is previewed.
 pub fn Workspace.scene(self) -> Scene {
+  // Each socket shows its value, or else its default.
+  claim if @drag is some(drag) {
+    drag.is_shown_by(result.blocks, @options)
+  } else {
+    shows(result.blocks, drawn_on(@stacks))
+  }
+
   if @drag is some(drag) { return drag.scene(@options) }
   Scene { blocks: lay_out_stacks(@stacks, @options.style) }
 }
