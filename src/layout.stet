@@ -79,7 +79,6 @@ fn measure(
 
   var width = 0, height = 0
   for done, block in blocks {
-    invariant (old placed).is_prefix_of(placed)
     invariant shows(placed[start..], drawn(blocks[..done], is_default))
 
     position = placed.size

@@ -31,7 +31,6 @@ proof fn copies_in_are_listed(block: Block, pattern: Pattern) {
   inner = block.contents.flat_map(inside => all_blocks(inside))
   matching_by_parts(block.contents, pattern)
   prove block.contents.sum(inside => copies(inside, pattern)) == matching(inner, pattern)
-  prove all_in(block) == [block] + inner
   prove copies_in(block, pattern) == pattern.matches(block) + matching(inner, pattern)
 }
 
@@ -78,8 +77,6 @@ pub proof fn drawn_is_listed(blocks: [Block], each: Drawn) {
 proof fn drawn_inside_is_listed(block: Block, count: Int, each: Drawn) {
   require drawn_inside(block, count).has(each)
   claim is_leaf(each.block) or all_in(block).has(each.block)
-
-  prove 0 < count <= block.contents.size
 
   part = count - 1
   if drawn_inside(block, part).has(each) {
@@ -140,8 +137,6 @@ pub proof fn has_one_owner(listed: [Block], id: BlockId, a: Block, b: Block) {
   i = listed.find(a) else never
   j = listed.find(b) else never
   split = max(i, j)
-  prove matching(listed, pattern)
-    == matching(listed[..split], pattern) + matching(listed[split..], pattern)
   prove matching(listed[split..], pattern) > 0
   prove i == j or matching(listed[..split], pattern) > 0
 }

@@ -66,7 +66,6 @@ proof fn target_has_room(
 
   joined = listed[position].block
   prove joined.id == id and connection.fits(joined.shape, position == 0, held)
-  prove not is_leaf(joined)
   drawn_is_listed(stacks[stack].blocks, listed[position])
   copies_are_listed(stacks[stack].blocks, :with_id(id))
   prove copies(stacks[stack].blocks, :with_id(id)) > 0

@@ -40,5 +40,7 @@ pub proof fn found_is_owner(stacks: [Stack], location: Location, id: BlockId) {
   found_is_counted(blocks, location.site.path, location.site.index, :with_id(id))
   prove all_on(stacks).has(found)
   copies_on_are_listed(stacks, :with_id(id))
+
+  // Both blocks own the id, and it's only used once.
   has_one_owner(all_on(stacks), id, found, owner_of(stacks, id) else never)
 }
