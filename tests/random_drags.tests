@@ -145,6 +145,7 @@ fn check_defaults(scene: Scene, model: Model) {
 // Tries to set or clear a default, which is often refused, and then types in one.
 fn edit_at_random(edit space: Workspace, edit rng: random.Rng) {
   var model = model_of(space.stacks)
+  places = space.stacks.map(stack => (stack.blocks[0].id, stack.at))
   owner = rng.below(block_count + 2)
   part = rng.below(3)
   previous = model.default_of(:in_part(owner, part))
@@ -170,6 +171,7 @@ fn edit_at_random(edit space: Workspace, edit rng: random.Rng) {
   }
 
   expect model_of(space.stacks) == model
+  expect space.stacks.map(stack => (stack.blocks[0].id, stack.at)) == places
   check_defaults(space.scene(), model)
 }
 
