@@ -3,8 +3,8 @@
 part proofs/stack
 
 import ./block {
-  Block, BlockId, Pattern, Site, all_blocks, block_at, copies, copies_are_listed, found_is_counted,
-  found_is_listed, has_one_owner, matching, cut, find, follow, has_new_default, has_tail, is_chain,
+  Block, BlockId, Pattern, Site, all_blocks, block_at, copies, copies_are_listed, cut, find, follow,
+  found_is_counted, found_is_listed, has_new_default, has_one_owner, has_tail, is_chain, matching,
   may_set_default, set_default, set_label,
 }
 import ./geometry { Extent, Point }
