@@ -47,35 +47,50 @@ hold one value, mouths that hold a stack, and line breaks.
 |-|-|
 | `Workspace(options)` | Makes an empty one. src/options.stet has the options and their defaults. |
 | `add(blocks, at)`, `remove(id)` | Adds a stack, or takes out a block with all inside and below it. |
-| `set_label(id, part, text, extent)` | Changes one block's label. |
-| `start_drag(id, pointer)` | Lifts a block with all inside and below it. |
+| `set_label(id, part, text, extent)` | Changes a label of one block or default. |
+| `set_default(id, part, default)` | Sets or replaces a socket's default, or clears it with `none`. Returns the old one. |
+| `start_drag(id, pointer)` | Lifts a block with all inside and below it. A showing default lifts its owner. |
 | `drag_to(pointer)` | Returns the previewed connection: `:below`, `:above`, `:inside`, `:around` or none. |
 | `drop()` | Returns the connection that was made, and the fate of the displaced block. |
 | `cancel_drag()` | Puts the blocks back. To throw them away, follow it with `remove`. |
 | `stacks` | The block trees. They don't change until the drop, so they're always safe to save. |
 | `scene()` | The rectangles in drawing order, and the marker. A block's role is `:resting`, `:held` or `:marker`. |
 
+A socket can come filled in, as in `Block(1, move).with_default(1, Block(2, ten))`. That *default*
+belongs to its socket, and shows whenever no ordinary value covers it. In a scene it has `is_default`,
+so that you can draw it differently. In the trees, `block.default_in(part)` returns it, showing or
+hidden, and `contents` has only ordinary blocks, so save both. NOTES.md has its rules.
+
 A call that's refused fails with a `Problem`. A Workspace is a plain value, so for undo, keep a copy.
 
 Units are whole numbers, with lengths up to a million and coordinates up to ±1 billion. A drop that
 would put a stack's corner beyond that is refused, and the drag goes on until you move or cancel it.
 
-With 100,000 blocks, a move takes about 0.15 ms, and a lift, a scene or a drop 10 to 80 ms. Each
-`set_label` or `remove` searches the workspace, so calling one for each of 40,000 blocks takes about
-5 s. To change every label, build a new workspace.
+With 100,000 blocks, a move takes about 0.15 ms, and a lift, a scene or a drop 10 to 80 ms. A
+showing default counts as a block. Each `set_label`, `set_default` or `remove` searches the workspace,
+so calling one for each of 40,000 blocks takes about 5 s. To change every label or default, build a
+new workspace.
 
 Nesting is handled by recursion, and has no limit. In a native build 100,000 levels have worked and a
 million panic, but a browser's stack holds only hundreds.
 
 ## What's proved
 - No tree has a value in a socket of the wrong type, or blocks joined where their shapes don't fit.
+- A default is only ever in a socket that takes its type, and has no socket or mouth of its own.
 - A drag offers every connection that the held blocks fit, and no other. So no drop panics over a
   misfit, whether it's joining the held blocks or reattaching a displaced one.
-- Each block is on the workspace exactly once, and a drop has the same blocks after it as before,
-  with the same shapes and labels. A cycle can't be written down at all, since each block owns what's
-  inside it.
+- Each block and default, showing or hidden, is on the workspace exactly once, and a drop has the same
+  blocks after it as before, with the same shapes and labels. A cycle can't be written down at all,
+  since each block owns what's inside it.
+- During a drag and after it, each default is in the same socket of the same block, with the same id
+  and labels.
+- A scene lists each socket's value, or else its default, and never both. It marks just the defaults
+  as such. That a default's rectangle fills its socket is only tested.
 - `start_drag` and `remove` take just the chosen block with all that's inside and below it, exactly
-  as they were.
+  as they were, with their defaults. A drag from a showing default takes its owner.
+- `set_default` gives the socket just the new default, keeps its value, and returns the old default.
+  No other block or default is added, lost or given another label. That they all stay in their places
+  is only tested.
 - Stacks that aren't lifted from or joined keep their blocks, places and order. What's left of the
   one that's lifted from keeps its corner, and so does one that's joined `:below` or `:inside`. That
   a stack stays still when blocks go above or around it is only tested.
@@ -93,8 +108,13 @@ million panic, but a browser's stack holds only hundreds.
 - Adding a workspace's stacks to a new one always succeeds, and gives the same stacks.
 - A call that fails leaves the workspace as it was. `start_drag`, `drag_to`, `drop` and `remove` fail
   only for an unknown id, a pointer or a stack's corner that's out of range, or a call that's out of
-  order. `add` also refuses a stack that's empty, doesn't interlock or repeats an id, and no other.
-  When `set_label` succeeds is only tested.
+  order. Besides those, `start_drag` refuses a hidden default and `remove` any default. `add` also
+  refuses a stack that's empty, doesn't interlock or repeats an id, and no other. When `set_label`
+  succeeds is only tested.
+- `with_default` and `set_default` refuse a part that isn't a socket, and a default that doesn't fit or
+  has a socket or mouth. `with_default` also refuses a second default for a socket. `set_default` also
+  refuses an unknown block, an id that's in use other than by the old default, and any call during a
+  drag. They refuse nothing else.
 
 The proofs are about calls that return. Apart from a misfit, they don't rule out a panic, such as
 running out of stack in a deep nest.
@@ -104,8 +124,10 @@ running out of stack in a deep nest.
 - The order of the blocks in the stacks that a drag does change: that the held blocks land at the
   previewed connection, and where displaced blocks are reattached.
 - That a drop does just what the marker showed.
-- That `set_label` changes the label that you name, and no other.
+- That `set_label` changes the label that you name, and no other, whether it's a block's or a
+  default's.
+- Which block or default is found at a point.
 
-Each has examples. Random sessions of drags, with random styles and options, are also compared with a
-plain model, which takes its rectangles from the package. Blocks that have left their place are
-checked to snap just as if they'd come from a shelf.
+Each has examples. Random sessions of drags, with random styles, options and defaults, are also
+compared with a plain model, which takes its rectangles from the package. Blocks that have left their
+place are checked to snap just as if they'd come from a shelf.
