@@ -1,5 +1,16 @@
 # Notes
 
+## Open questions
+Taking out a block, just as its ticket describes, would sometimes break a rule that must always hold.
+The rule wins in each case. Are these the outcomes that you want?
+- A value's first operand may have the wrong type for the socket, as when "3 < 4" is taken out of an
+  "if" (rule 2). It's bumped with the other operands, even if a later one would fit. Should that one
+  get the place instead?
+- The commands in the first filled mouth may end in a cap, which nothing can follow (rule 2). They
+  still take the block's place, and the blocks that were below it are bumped.
+- A leftover's corner may land beyond ±1 billion, where it couldn't be loaded again (rule 11). The
+  call is refused, as such a drop is.
+
 ## Rules that must always hold
 1. A block never ends up inside or below itself.
 2. A value never sits in a socket of the wrong type, and blocks only join where their shapes fit.
@@ -16,6 +27,9 @@
 12. No drag ever takes a default out of its socket, loses it or changes it. When I uncover it, it has
     the same id, and the labels that I last gave it.
 13. A socket with a default never looks empty, and never shows both the default and a value.
+14. Taking out a block loses nothing. Every block is either handed back to me or still on the
+    workspace, just once, with its labels and defaults.
+15. Taking out a block leaves every other stack just as it was.
 
 ## Other rules
 - How near "nearby" is, and how much closer "clearly closer" is, are options. Their standard values
@@ -46,22 +60,40 @@
 - A stack stays still when blocks go on top of it or around it.
 - The stack that's dropped or joined comes to the front, and a bumped one goes in front of that.
 - Types match by their exact names, with no subtypes. A socket that lists none takes nothing.
-- There's one drag at a time. During it, adding, removing and changing a label or a default are
-  refused.
+- There's one drag at a time. During it, adding, removing, taking out and changing a label or a
+  default are refused.
 - A stack that's added doesn't snap, and an id that's already on the workspace is refused.
 
 ### Defaults
 - A socket may have a default, an ordinary value, both or neither. A default is a value block of a
   type that the socket takes, with no socket or mouth of its own.
 - A default's id has to be unused, and stays in use while it's hidden. It's freed when the default is
-  replaced or cleared, or its owner is removed. A new default may reuse the id of the one it replaces.
+  replaced or cleared, or its owner is removed or taken out. A new default may reuse the id of the
+  one it replaces.
 - A default shows while its socket has no ordinary value, and is laid out as a value would be there.
   While it's covered, it takes no room and isn't in the scene.
 - A socket with a default is offered like any other. Covering a default displaces nothing.
 - In a drag, an uncovered default shows whenever its socket isn't previewed, and distances are
   measured with it showing.
 - The block at a point may be a showing default. A drag from it lifts its owner. A drag from a hidden
-  default is refused, and so is removing any default by its id. Its labels can be changed either way.
+  default is refused, and so is removing or taking out any default by its id. Its labels can be
+  changed either way.
 - Setting, replacing or clearing a default leaves the socket's ordinary value in place. All three are
   refused for a part that isn't a socket. Clearing a socket that has no default does nothing.
 - While a block is being built, a second default for one socket is refused, as a second value is.
+
+### Taking out one block
+- A command, hat or cap goes with the values in its sockets. The commands in its first filled mouth
+  take its place. The blocks that were below it follow them, unless they end in a cap. If no mouth is
+  filled, the blocks below just move up.
+- A value goes with only its defaults. It gives its place to the first ordinary value in its own
+  sockets, if that one fits there. Otherwise its socket is left empty, or shows its default.
+- Blocks that neither go with it nor get a place are leftovers. That includes the commands in a
+  value's mouth. They're bumped once the gap has closed, each with everything inside and below it,
+  starting from where it was before the call.
+- Leftovers are bumped in reading order, so any that were below the block come last. Each keeps clear
+  of those that were bumped before it, and goes in front of them.
+- The stack keeps its corner and its place in the order, or is gone if nothing is left of it. Nothing
+  snaps.
+- The ids of the block, and of the defaults and values that go with it, become free.
+- The call is refused if it would bump a stack's corner beyond ±1 billion.
