@@ -14,6 +14,7 @@ import ./src/problem
 import ./src/scene
 import ./src/shape
 import ./src/stack
+import ./src/take_out
 import ./src/workspace
 
 pub type Length = geometry.Length
@@ -38,6 +39,9 @@ pub type Connection = connection.Connection
 pub type Dropped = drag.Dropped
 pub type Displaced = join.Displaced
 pub type Fate = join.Fate
+
+pub type TakenOut = take_out.TakenOut
+pub type Bumped = take_out.Bumped
 
 pub type Scene = scene.Scene
 pub type Marker = scene.Marker

@@ -188,6 +188,11 @@ pub fn Block.default_in(self, part: Int) -> read Block? {
   if 0 <= part < @defaults.size and @defaults[part] is some(default) { default } else { none }
 }
 
+// Empties one part, and returns what was in it. A socket keeps its default.
+internal fn Block.empty_part(edit self, part: Size) -> List<Block> {
+  replace(edit @contents[part], [])
+}
+
 // Returns the position of the socket whose default has this id.
 internal fn Block.socket_with_default(self, id: BlockId) -> Size? {
   claim if Pattern.with_id(id).matches(self) <= 1 and result is some(socket) {
@@ -418,15 +423,20 @@ pub fn graft(
     return graft(edit block.contents[step.part], path[1..], tail, block.shape.parts[step.part])
   }
 
-  form = tail[0].shape.form
-  fits = if blocks.last() is some(last) {
-    last.shape.form.joins_below() and form.joins_above()
-  } else {
-    holder?.admits(form) else true
-  }
-
+  fits = fits_at_end(blocks, [], tail[0].shape.form, holder)
   if not fits { panic("blocks are only joined where they fit") }
   blocks.append(tail)
+}
+
+// Says whether a block of this form can be added to the end of the list that `path` leads to.
+pub fn fits_at_end(blocks: [Block], path: [Step], form: Form, holder: read Part? = none) -> Bool {
+  if path is [step, ..] {
+    block = blocks[step.block]
+    return fits_at_end(block.contents[step.part], path[1..], form, block.shape.parts[step.part])
+  }
+
+  last = blocks.last() else return holder?.admits(form) else true
+  last.shape.form.joins_below() and form.joins_above()
 }
 
 // Replaces a label of the block with this id. That's either the one at `index`, in the list that

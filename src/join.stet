@@ -187,7 +187,7 @@ fn first_vacancy(block: Block, form: Form, may_cover: Bool) -> Connection? {
 }
 
 // Sets the loose blocks down near `origin`, where they were, and returns their new corner.
-fn bump(
+pub fn bump(
   edit stacks: List<Stack>,
   take loose: List<Block>,
   origin: Point,

@@ -14,6 +14,7 @@ import ./scene { Scene, drawn_on, lay_out_stacks }
 import ./stack {
   Stack, copies_on, found_is_owner, is_lifted_from, lift, locate, owner_of, remains_of,
 }
+import ./take_out { TakenOut, without_block }
 
 pub type Workspace {
   pub readonly options: Options,
@@ -105,6 +106,18 @@ pub fn Workspace.remove(edit self, id: BlockId) -> List<Block> fails Problem {
   removed = lift(edit @stacks, location)
   forget(edit @ids, ids_of(removed))
   removed
+}
+
+// Takes out one block and closes the gap. What neither goes with it nor gets a place is bumped.
+pub fn Workspace.take_out(edit self, id: BlockId) -> ignorable TakenOut fails Problem {
+  @check_idle()
+  location = locate(@stacks, id)
+  if location.follow(@stacks).id != id { fail :is_default(id) }
+
+  (stacks, taken) = without_block(@stacks, location, @options)
+  @stacks = stacks
+  forget(edit @ids, ids_of([taken.block]))
+  taken
 }
 
 // Changes the label at position `part` of one block's shape, as when someone types a number in it.

@@ -1,0 +1,104 @@
+// Taking out one block, and closing the gap.
+
+import snap_blocks { Block, BlockId, Bumped, Point, TakenOut, Workspace }
+import ./kit {
+  at, corner_of, forever, grab, label, make, move, number, outline, outlines, rect, socket, start,
+  stop, variable, workspace_of,
+}
+
+fn step(id: BlockId) -> Block { make(id, :command, [label(40)]) }
+
+fn loop_around(id: BlockId, inside: [Block]) -> Block {
+  make(id, :command, [label(40), :mouth]).holding(1, inside)
+}
+
+fn choice(id: BlockId, first: [Block], second: [Block]) -> Block {
+  make(id, :command, [label(40), :mouth, label(40), :mouth]).holding(1, first).holding(3, second)
+}
+
+// Move 1, whose default is number 2.
+fn move_holding(value: Block) -> Block { move(1).with_default(1, number(2)).holding(1, [value]) }
+
+fn alone(block: Block) -> TakenOut { TakenOut { block, bumped: [] } }
+
+fn bumped_to(block: BlockId, x: Int, y: Int) -> Bumped { Bumped { block, at: at(x, y) } }
+
+fn corners(space: Workspace) -> List<Point> { space.stacks.map(stack => stack.at) }
+
+test "the blocks below a step move up, and its id becomes free" {
+  var space = workspace_of([[step(1), step(2), step(3)]])
+  expect space.take_out(2) == alone(step(2))
+  expect outlines(space) == ["1 3"] and corner_of(space, 3) == at(0, 40)
+
+  space.take_out(1)
+  expect outlines(space) == ["3"] and corner_of(space, 3) == at(0, 0)
+
+  space.take_out(3)
+  expect space.stacks.is_empty()
+  space.add([step(2)], at(0, 0))
+}
+
+test "a command goes with its values and defaults, whose ids become free" {
+  var space = workspace_of([[move_holding(variable(3)), step(4)]])
+  expect space.take_out(1) == alone(move_holding(variable(3)))
+  expect outlines(space) == ["4"] and corners(space) == [at(0, 0)]
+
+  space.add([step(2), step(3)], at(0, 0))
+  expect space.add([step(4)], at(0, 0)) fails :duplicate_id(4)
+}
+
+test "the commands in a loop take its place" {
+  var space = workspace_of([[loop_around(1, [loop_around(2, [step(3), step(4)]), step(5)])]])
+  expect space.take_out(2) == alone(loop_around(2, []))
+  expect outlines(space) == ["1(3 4 5)"] and space.scene().block(1)?.bounds == rect(0, 0, 72, 176)
+  expect [3, 4, 5].map(id => corner_of(space, id)) == [at(16, 40), at(16, 80), at(16, 120)]
+
+  space.take_out(1)
+  expect outlines(space) == ["3 4 5"] and corners(space) == [at(0, 0)]
+}
+
+test "an else branch is bumped to the front, and the stack keeps its place in the order" {
+  var space = workspace_of([[choice(1, [step(2)], [step(3)]), step(4), step(5), step(6)]])
+  space.add([step(7)], at(300, 0))
+
+  expect space.take_out(1) == TakenOut { block: choice(1, [], []), bumped: [bumped_to(3, 72, 120)] }
+  expect outlines(space) == ["2 4 5 6", "7", "3"]
+  expect corners(space) == [at(0, 0), at(300, 0), at(72, 120)]
+}
+
+test "an else branch takes the place if the first mouth is empty" {
+  var space = workspace_of([[choice(1, [], [step(3)]), step(4), step(5), step(6)]])
+  expect space.take_out(1) == alone(choice(1, [], []))
+  expect outlines(space) == ["3 4 5 6"] and corners(space) == [at(0, 0)]
+}
+
+test "taking out is refused for a default, for an unknown id and during a drag" {
+  var space = workspace_of([[move_holding(variable(3))]])
+  before = space.stacks
+  expect space.take_out(2) fails :is_default(2)
+  expect space.take_out(9) fails :no_such_block(9)
+
+  grab(edit space, 3)
+  shown = space.scene()
+  expect space.take_out(1) fails :drag_in_progress
+  expect space.stacks == before and space.scene() == shown
+}
+
+test "a hat or a cap gives its place to the commands in its mouth, and goes with its values" {
+  hat = make(1, :hat, [socket("number"), :mouth]).holding(0, [number(2)]).holding(1, [step(3)])
+  var space = workspace_of([[hat, forever(4).holding(1, [step(5), stop(6)])]])
+  expect outline([space.take_out(1).block]) == "1(2|)" and outlines(space) == ["3 4(5 6)"]
+  expect space.take_out(4) == alone(forever(4)) and outlines(space) == ["3 5 6"]
+  expect space.take_out(6) == alone(stop(6)) and outlines(space) == ["3 5"]
+}
+
+test "the blocks below are bumped last if the commands that take the place end in a cap" {
+  var space = workspace_of([[start(1), choice(2, [stop(3)], [step(4)]), step(5), step(6)]])
+  expect space.take_out(2).bumped == [bumped_to(4, 16, 160), bumped_to(5, 0, 216)]
+  expect outlines(space) == ["1 3", "4", "5 6"]
+}
+
+test "blocks that are bumped don't go in a cap's empty mouth" {
+  var space = workspace_of([[loop_around(1, [forever(2)]), step(3)]])
+  expect space.take_out(1).bumped == [bumped_to(3, 0, 136)] and outlines(space) == ["2()", "3"]
+}
