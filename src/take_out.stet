@@ -41,17 +41,19 @@ fn close_gap(edit blocks: List<Block>, site: Site) -> (Block, List<List<Block>>)
   (block, loose)
 }
 
-// Returns the part whose contents are offered the block's place.
+// Returns the part whose contents are offered the block's place: a value's first filled socket, or
+// any other block's first filled mouth.
 fn heir_of(block: Block) -> Size? {
-  if block.shape.form is :value(_) { return none }
-  block.contents.find_where(inside => inside.first()?.shape.form is some(:command | :cap))
+  block.contents.find_where(inside => inside is [first, ..] and is_value(first) == is_value(block))
 }
+
+fn is_value(block: Block) -> Bool { block.shape.form is :value(_) }
 
 // Takes out of a block all that doesn't go with it, and returns that as a list for each part.
 fn unpack(edit block: Block) -> List<List<Block>> {
   var loose = List<List<Block>>()
   for part in 0..block.contents.size {
-    goes_along = block.shape.form is not :value(_) and block.shape.parts[part] is :socket(_)
+    goes_along = not is_value(block) and block.shape.parts[part] is :socket(_)
     loose.push(if goes_along { [] } else { block.empty_part(part) })
   }
 

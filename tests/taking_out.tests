@@ -2,8 +2,8 @@
 
 import snap_blocks { Block, BlockId, Bumped, Point, TakenOut, Workspace }
 import ./kit {
-  at, corner_of, forever, grab, label, make, move, number, outline, outlines, rect, socket, start,
-  stop, variable, workspace_of,
+  at, corner_of, forever, grab, label, make, move, number, outline, outlines, plus, rect, socket,
+  start, stop, truth, if_else, variable, workspace_of,
 }
 
 fn step(id: BlockId) -> Block { make(id, :command, [label(40)]) }
@@ -18,6 +18,10 @@ fn choice(id: BlockId, first: [Block], second: [Block]) -> Block {
 
 // Move 1, whose default is number 2.
 fn move_holding(value: Block) -> Block { move(1).with_default(1, number(2)).holding(1, [value]) }
+
+fn sum(id: BlockId, left: Block, right: Block) -> Block {
+  plus(id).holding(0, [left]).holding(2, [right])
+}
 
 fn alone(block: Block) -> TakenOut { TakenOut { block, bumped: [] } }
 
@@ -72,6 +76,26 @@ test "an else branch takes the place if the first mouth is empty" {
   expect outlines(space) == ["3 4 5 6"] and corners(space) == [at(0, 0)]
 }
 
+test "a value gives its place to its first operand, and the second is bumped" {
+  var space = workspace_of([[move_holding(sum(3, variable(4), variable(5)))]])
+  expect space.take_out(3) == TakenOut { block: plus(3), bumped: [bumped_to(5, 140, 8)] }
+  expect outlines(space) == ["1(4[2])", "5"] and corners(space) == [at(0, 0), at(140, 8)]
+  expect corner_of(space, 4) == at(54, 8)
+  expect space.scene().block(2) is none and space.scene().block(1)?.bounds.width == 118
+}
+
+test "a value goes with its defaults, and one with no operand uncovers its socket's default" {
+  filled_in = plus(3).with_default(0, number(4)).with_default(2, number(5))
+  var space = workspace_of([[move_holding(filled_in.holding(2, [variable(6)]))]])
+  expect space.take_out(3) == alone(filled_in)
+  expect outlines(space) == ["1(6[2])"] and corner_of(space, 6) == at(54, 8)
+
+  space.take_out(6)
+  expect outlines(space) == ["1([2])"] and corner_of(space, 2) == at(54, 8)
+  expect space.scene().block(1)?.bounds.width == 98
+  expect space.take_out(2) fails :is_default(2)
+}
+
 test "taking out is refused for a default, for an unknown id and during a drag" {
   var space = workspace_of([[move_holding(variable(3))]])
   before = space.stacks
@@ -101,4 +125,35 @@ test "the blocks below are bumped last if the commands that take the place end i
 test "blocks that are bumped don't go in a cap's empty mouth" {
   var space = workspace_of([[loop_around(1, [forever(2)]), step(3)]])
   expect space.take_out(1).bumped == [bumped_to(3, 0, 136)] and outlines(space) == ["2()", "3"]
+}
+
+test "a loose value's first operand gets its corner, whatever its type" {
+  compare =
+    make(1, :value("boolean"), [socket("number")]).holding(0, [sum(2, number(3), number(4))])
+  var space = workspace_of([[compare], [step(5)]])
+  expect space.take_out(1).bumped.is_empty()
+  expect outlines(space) == ["2(3|4)", "5"] and corners(space) == [at(0, 0), at(1000, 0)]
+}
+
+test "an operand of the wrong type for the socket is bumped, and so are those after it" {
+  parts = [socket("number"), socket("boolean")]
+  mixed = make(2, :value("boolean"), parts).holding(0, [number(3)]).holding(1, [truth(4)])
+  var space = workspace_of([[if_else(1).with_default(1, truth(5)).holding(1, [mixed])]])
+  expect space.take_out(2).bumped.map(each => each.block) == [3, 4]
+  expect outlines(space) == ["1([5]||)", "3", "4"]
+}
+
+test "the commands in a value's mouth are bumped, and never get its place" {
+  script = make(1, :value("script"), [:mouth, socket("number")]).holding(0, [step(2), step(3)])
+  var space = workspace_of([[script], [step(4)]])
+  expect space.take_out(1).bumped == [bumped_to(2, 16, 16)] and outlines(space) == ["4", "2 3"]
+
+  space = workspace_of([[script.holding(1, [number(5)])], [step(4)]])
+  expect space.take_out(1).bumped == [bumped_to(2, 16, 40)] and outlines(space) == ["5", "4", "2 3"]
+}
+
+test "a value that goes with a command keeps the commands in its own mouth" {
+  script = make(3, :value("number"), [:mouth]).holding(0, [step(4)])
+  var space = workspace_of([[move_holding(script)]])
+  expect space.take_out(1) == alone(move_holding(script)) and space.stacks.is_empty()
 }
