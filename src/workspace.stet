@@ -109,12 +109,15 @@ pub fn Workspace.remove(edit self, id: BlockId) -> List<Block> fails Problem {
 }
 
 // Takes out one block and closes the gap. What neither goes with it nor gets a place is bumped.
+// It's refused if that would put a stack's corner out of range, where it couldn't be loaded again.
 pub fn Workspace.take_out(edit self, id: BlockId) -> ignorable TakenOut fails Problem {
   @check_idle()
   location = locate(@stacks, id)
   if location.follow(@stacks).id != id { fail :is_default(id) }
 
   (stacks, taken) = without_block(@stacks, location, @options)
+  for stack in stacks { check_range(stack.at) }
+
   @stacks = stacks
   forget(edit @ids, ids_of([taken.block]))
   taken

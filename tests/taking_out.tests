@@ -157,3 +157,23 @@ test "a value that goes with a command keeps the commands in its own mouth" {
   var space = workspace_of([[move_holding(script)]])
   expect space.take_out(1) == alone(move_holding(script)) and space.stacks.is_empty()
 }
+
+test "taking out is refused only if a leftover would land where it couldn't be loaded again" {
+  blocks = [choice(1, [step(2)], [step(3)]), step(4), step(5), step(6)]
+  last_corner = at(1_000_000_000 - 72, 1_000_000_000 - 120)
+  var space = Workspace()
+  space.add(blocks, last_corner)
+  expect space.take_out(1).bumped == [bumped_to(3, 1_000_000_000, 1_000_000_000)]
+
+  space = Workspace()
+  space.add(blocks, last_corner.plus(each(at(1, 0), at(0, 1))))
+  before = space.stacks
+  expect space.take_out(1) fails :out_of_range(_)
+  expect space.stacks == before
+  expect space.add([step(1)], at(0, 0)) fails :duplicate_id(1)
+
+  // With no else branch, there's nothing to bump.
+  space.take_out(3)
+  space.take_out(1)
+  expect outlines(space) == ["2 4 5 6"]
+}
