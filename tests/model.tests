@@ -194,3 +194,41 @@ pub fn Model.set_default(edit self, owner: BlockId, part: Int, default: Block?) 
   self = next
   true
 }
+
+// Takes out one block. Returns a model of it with all that goes with it, and the leftovers in
+// reading order.
+pub fn Model.take_out(edit self, id: BlockId) -> (Model, List<BlockId>) {
+  var values = List<BlockId>(), commands = List<BlockId>()
+  for i, part in @shapes[id].parts {
+    inner = @occupant(:in_part(id, i)) else continue
+    if part is :mouth { commands.push(inner) } else { values.push(inner) }
+  }
+
+  is_value = @shapes[id].form is :value(_)
+  var staying = (@parts_of(id, false) + [:under(id)]).filter_map(place => @occupant(place))
+  if not is_value { staying.retain(each => not values.has(each)) }
+  heir = if is_value { values.first() } else { commands.first() }
+  below = @occupant(:under(id))
+
+  var place = replace(edit @links[id], :loose), leftovers = copy staying
+  for each in staying { @links[each] = :loose }
+  for next in [heir, below] {
+    if next is some(moved) and @fits(moved, place) {
+      @links[moved] = place
+      place = :under(@last_below(moved))
+      leftovers.retain(each => each != moved)
+    }
+  }
+
+  gone = Set.of(@shapes.keys().filter(each => @hangs_from(@owner(each), id)))
+  var taken = copy self
+  taken.keep_only(gone)
+  @keep_only(Set.of(@shapes.keys()).difference(gone))
+  (taken, leftovers)
+}
+
+fn Model.keep_only(edit self, ids: Set<BlockId>) {
+  @shapes.retain((id, _) => ids.has(id))
+  @links.retain((id, _) => ids.has(id))
+  @defaults.retain((id, _) => ids.has(id))
+}

@@ -1,7 +1,7 @@
-// Plain checks of where a drop leaves each stack. In each, `rest` is the workspace as it was
+// Plain checks of where a call leaves each stack. For a drop, `rest` is the workspace as it was
 // without the held blocks, and `after` is the workspace once they've been dropped.
 
-import snap_blocks { Block, BlockId, Dropped, Rect, Workspace }
+import snap_blocks { Block, BlockId, Bumped, Dropped, Rect, Workspace }
 import ./kit { at, corner_of }
 
 fn contains(blocks: [Block], id: BlockId) -> Bool {
@@ -53,4 +53,23 @@ pub fn check_bump(rest: Workspace, after: Workspace, bumped: BlockId) {
     List.filled_by(2 * (range + 1), i => if i % 2 == 0 { at(i / 2, 0) } else { at(0, i / 2) })
   clear = slides.first_where(slide => not strips.any(strip => strip.overlaps(room.moved_by(slide))))
   expect corner_of(after, bumped).minus(origin) == (clear else at(min(gap, range), min(gap, range)))
+}
+
+// Checks the stacks once a block has been taken out. The leftovers are in front, and each was
+// bumped before the next was there. Behind them, only the block's own stack has changed or gone.
+pub fn check_taken_out(before: Workspace, after: Workspace, id: BlockId, bumped: [Bumped]) {
+  var closed = copy after
+  for leftover in reverse bumped {
+    expect closed.stacks.last() is some(front)
+      and front.blocks[0].id == leftover.block
+      and front.at == leftover.at
+    check_bump(before, closed, leftover.block)
+    _ = closed.remove(leftover.block)
+  }
+
+  index = before.stacks.find_where(stack => contains(stack.blocks, id)) else panic("it was there")
+  var others = copy before.stacks, remaining = copy closed.stacks
+  source = others.remove(index)
+  if remaining.size > others.size { expect remaining.remove(index).at == source.at }
+  expect remaining == others
 }

@@ -1,38 +1,81 @@
-// Plays long sessions of drags, and compares every preview and drop with the model.
+// Plays long sessions of drags and edits, and compares every answer with the model.
 
 import random
 import snap_blocks {
-  Block, BlockId, Connection, Dropped, Extent, Options, Point, Scene, Style, Workspace,
+  Block, BlockId, Connection, Dropped, Extent, Options, Part, Point, Scene, Style, Workspace,
 }
 import ./kit {
   at, corner_of, forever, if_else, label, make, move, number, plus, repeat, say, socket, start,
   step, stop, truth,
 }
 import ./model { Model, model_of }
-import ./placement { check_bump, check_stacks }
+import ./placement { check_bump, check_stacks, check_taken_out }
 
 const block_count = 20
+
+fn random_block(id: BlockId, edit rng: random.Rng) -> Block {
+  kinds = [
+    start(id),
+    step(id),
+    stop(id),
+    move(id),
+    say(id),
+    repeat(id),
+    forever(id),
+    if_else(id),
+    number(id),
+    truth(id),
+    plus(id),
+    make(id, :hat, [label(30), :mouth]),
+    make(id, :value("boolean"), [socket("number"), :line_break, socket("boolean"), :mouth]),
+  ]
+
+  kinds[rng.below(kinds.size)]
+}
 
 fn scattered_blocks(edit rng: random.Rng, options: Options) -> Workspace {
   var space = Workspace(options)
   for id in 0..block_count {
-    kinds = [
-      start(id),
-      step(id),
-      stop(id),
-      move(id),
-      say(id),
-      repeat(id),
-      forever(id),
-      if_else(id),
-      number(id),
-      truth(id),
-      plus(id),
-      make(id, :hat, [label(30), :mouth]),
-      make(id, :value("boolean"), [socket("number"), :line_break, socket("boolean"), :mouth]),
-    ]
+    space.add([random_block(id, edit rng)], at(rng.below(400), rng.below(400)))
+  }
 
-    space.add([kinds[rng.below(kinds.size)]], at(rng.below(400), rng.below(400)))
+  space
+}
+
+// Builds a stack that fits in `holder`, or a loose one. Most of its sockets and mouths are filled.
+fn random_stack(holder: Part?, depth: Int, edit ids: Int, edit rng: random.Rng) -> List<Block> {
+  var blocks = List<Block>()
+  for _ in 0..6 {
+    var block = random_block(ids, edit rng)
+    ids += 1
+    fits = if blocks.last() is some(last) {
+      last.shape.form.joins_below() and block.shape.form.joins_above()
+    } else {
+      holder?.admits(block.shape.form) else true
+    }
+
+    if not fits { continue }
+    for i, part in copy block.shape.parts {
+      if depth > 0 {
+        block = block.holding(i, random_stack(part, depth - 1, edit ids, edit rng))
+      }
+
+      if part.admits(:value("number")) and rng.chance(0.3) {
+        block = block.with_default(i, number(ids))
+        ids += 1
+      }
+    }
+
+    blocks.push(block)
+  }
+
+  blocks
+}
+
+fn scattered_scripts(edit rng: random.Rng, options: Options) -> Workspace {
+  var space = Workspace(options), ids = 0
+  for _ in 0..4 {
+    space.add(random_stack(none, 3, edit ids, edit rng), at(rng.below(400), rng.below(400)))
   }
 
   space
@@ -175,6 +218,44 @@ fn edit_at_random(edit space: Workspace, edit rng: random.Rng) {
   check_defaults(space.scene(), model)
 }
 
+// Takes out a block and adds it again somewhere else. Returns what became of the blocks around it.
+fn take_out_at_random(edit space: Workspace, edit rng: random.Rng) -> Text {
+  before = copy space
+  var model = model_of(space.stacks)
+  if rng.choice(model.defaults.keys()) is some(default) {
+    expect space.take_out(default) fails :is_default(_)
+  }
+
+  id = rng.choice(model.links.keys()) else panic("there are blocks")
+  links = copy model.links
+  (gone, leftovers) = model.take_out(id)
+  taken = space.take_out(id)
+
+  expect model_of(space.stacks) == model and model.everything_fits()
+  expect taken.bumped.map(each => each.block) == leftovers
+  check_taken_out(before, space, id, taken.bumped)
+  check_defaults(space.scene(), model)
+
+  space.add([taken.block], at(rng.below(400), rng.below(400)))
+  expect model_of(space.stacks.last_items(1)) == gone
+
+  has_heir = model.links.any((each, link) => {
+    links[each] is :in_part(holder, _)
+      and holder == id
+      and link == links[id]
+      and not leftovers.has(each)
+  })
+
+  form = if taken.block.shape.form is :value(_) { "value" } else { "command" }
+  bumps = if leftovers.any(each => links[each] == :under(id)) {
+    "those below"
+  } else {
+    ["nothing", "one", "several"][min(leftovers.size, 2)]
+  }
+
+  "{form} {if has_heir { "with" } else { "without" }} an heir bumps {bumps}"
+}
+
 test "random drags agree with the model" (
   seed: u64,
   reach: u8,
@@ -236,6 +317,43 @@ test "long sessions agree with the model, and meet every kind of connection and 
   expect seen.keys().sorted() == [
     "above, below", "around, inside", "below", "below, below", "below, bumped", "below, inside",
     "inside", "inside, below", "inside, bumped", "inside, inside", "loose",
+  ]
+}
+
+test "taking out random blocks between drags agrees with the model" (
+  seed: u64,
+  style: Style,
+  bump_gap: u8,
+  bump_range: u8,
+) {
+  var rng = random.new(seed)
+  options = if rng.chance(0.5) { Options { style, bump_gap, bump_range } } else { Options {} }
+  var space = scattered_scripts(edit rng, options)
+  for _ in 0..3 {
+    for _ in 0..3 { _ = take_out_at_random(edit space, edit rng) }
+    _ = drag_at_random(edit space, edit rng)
+  }
+}
+
+test "taking scripts apart agrees with the model, and meets every kind of heir and leftover" {
+  var seen = Set<Text>()
+  for seed in 0..100 {
+    var rng = random.new(u64(seed))
+    var space = scattered_scripts(edit rng, Options {})
+    for _ in 0..20 { seen.add(take_out_at_random(edit space, edit rng)) }
+  }
+
+  expect seen.keys().sorted() == [
+    "command with an heir bumps nothing",
+    "command with an heir bumps one",
+    "command with an heir bumps those below",
+    "command without an heir bumps nothing",
+    "value with an heir bumps nothing",
+    "value with an heir bumps one",
+    "value with an heir bumps several",
+    "value without an heir bumps nothing",
+    "value without an heir bumps one",
+    "value without an heir bumps several",
   ]
 }
 
