@@ -1,13 +1,14 @@
-// Drags blocks on very large workspaces, checks where they land, and prints how long each call
-// took.
+// Drags and takes out blocks on very large workspaces, checks where they land, and prints how long
+// each call took.
 
-import snap_blocks { Block, BlockId, Connection, Extent, Point, Shape, Workspace }
+import snap_blocks { Block, BlockId, Connection, Extent, Part, Point, Shape, Workspace }
 
 const size = 100_000
 const depth = 2_000
+const item_count = 300
 const held_id = -1
 
-data WrongDrop { workspace: Text }
+data WrongResult { workspace: Text }
 
 fn command(id: BlockId) -> Block {
   label = Extent { width: 60, height: 16 }
@@ -73,7 +74,7 @@ fn edit_a_default(name: Str, take space: Workspace) {
   is_right = previous?.id == size + owner
     and space.stacks.map(stack => stack.blocks[0].id) == [0, owner]
     and space.scene().block(id)?.bounds.width == 66
-  if not is_right { fail WrongDrop { workspace: name } }
+  if not is_right { fail WrongResult { workspace: name } }
 
   Console.print("{name}: set and type {edited - began}, drag {ended - edited}")
 }
@@ -83,7 +84,7 @@ fn drop_a_cap(name: Str, take space: Workspace) {
   origin = Point { x: -500, y: -500 }
   space.add([Block(held_id, Shape { name: "stop", form: :cap, parts: [] })], origin)
   before = space.scene()
-  goal = before.block(0)?.bounds else fail WrongDrop { workspace: name }
+  goal = before.block(0)?.bounds else fail WrongResult { workspace: name }
 
   began = Clock.monotonic()
   space.start_drag(held_id, origin)
@@ -98,10 +99,45 @@ fn drop_a_cap(name: Str, take space: Workspace) {
   is_right = dropped.connection == Connection.below(0)
     and marker?.connection == dropped.connection
     and space.scene().blocks.size == before.blocks.size
-  if not is_right { fail WrongDrop { workspace: name } }
+  if not is_right { fail WrongResult { workspace: name } }
 
   Console.print("{name}: lift {lifted - began}, move {(moved - lifted) / 100}")
   Console.print("  scene {shown - moved}, drop {ended - shown}")
+}
+
+// Takes out one block, which leaves nothing over.
+fn take_out_one(name: Str, take space: Workspace, id: BlockId) {
+  before = space.scene().blocks.count(block => not block.is_default)
+
+  began = Clock.monotonic()
+  taken = space.take_out(id)
+  ended = Clock.monotonic()
+
+  is_right = taken.block.id == id
+    and taken.bumped.is_empty()
+    and space.scene().blocks.count(block => not block.is_default) == before - 1
+  if not is_right { fail WrongResult { workspace: name } }
+
+  Console.print("{name}: take out {ended - began}")
+}
+
+// Takes out a list, which bumps every item but the first.
+fn take_out_a_list(name: Str, take space: Workspace) {
+  parts = List.filled(item_count, Part.socket(:any_type))
+  var list = Block(held_id, Shape { name: "list", form: :value("list"), parts })
+  for part in 0..item_count { list = list.holding(part, [number(size + part)]) }
+  space.add([list], Point { x: 0, y: 0 })
+  before = space.stacks.size
+
+  began = Clock.monotonic()
+  bumped = space.take_out(held_id).bumped
+  ended = Clock.monotonic()
+
+  is_right = bumped.map(each => each.block) == List.filled_by(item_count - 1, i => size + 1 + i)
+    and space.stacks.size == before + bumped.size
+  if not is_right { fail WrongResult { workspace: name } }
+
+  Console.print("{name}: take out and bump {bumped.size} {ended - began}")
 }
 
 fn main() {
@@ -110,4 +146,10 @@ fn main() {
   drop_a_cap("nested {depth} deep", deep_nest())
   drop_a_cap("{size} with defaults", filled_in())
   edit_a_default("{size} with defaults", filled_in())
+
+  take_out_one("one stack of {size}", one_long_stack(), size / 2)
+  take_out_one("{size} stacks", many_stacks(), size / 2)
+  take_out_one("nested {depth} deep", deep_nest(), 1)
+  take_out_one("{size} with defaults", filled_in(), 0)
+  take_out_a_list("{size} stacks", many_stacks())
 }
