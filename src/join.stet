@@ -9,9 +9,10 @@ import ./block {
 }
 import ./bump { is_best_slide, set_aside }
 import ./connection { Connection }
-import ./geometry { Point }
+import ./geometry { Point, Rect }
 import ./layout { bounds_of, lay_out }
 import ./options { Options }
+import ./outline { Style }
 import ./scene { lay_out_stacks }
 import ./shape { Form, Part }
 import ./stack { Location, Stack, copies_on, locate }
@@ -93,7 +94,8 @@ pub fn join(
   first = loose.first() else return reattached
   id = first.id
   proof found_is_counted(loose, [], 0, :with_id(id))
-  corner = bump(edit stacks, loose, joined.corner_of(id, options.style), options)
+  origin = joined.corner_of(id, options.style)
+  corner = bump(edit stacks, loose, origin, obstacles_on(stacks, options.style), options)
   Displaced { block: id, fate: :bumped(corner) }
 }
 
@@ -186,14 +188,22 @@ fn first_vacancy(block: Block, form: Form, may_cover: Bool) -> Connection? {
   none
 }
 
-// Sets the loose blocks down near `origin`, where they were, and returns their new corner.
+// Returns what a bumped stack has to keep clear of.
+pub fn obstacles_on(stacks: [Stack], style: Style) -> List<Rect> {
+  lay_out_stacks(stacks, style).flat_map(block => block.body)
+}
+
+// Sets the loose blocks down near `origin`, where they were, and returns their new corner. The
+// obstacles are passed in, so that bumping several stacks needn't lay out the workspace for each.
 pub fn bump(
   edit stacks: List<Stack>,
   take loose: List<Block>,
   origin: Point,
+  obstacles: [Rect],
   options: Options,
 ) -> Point {
   proved require not loose.is_empty() and is_chain(loose)
+  proved require obstacles == obstacles_on(stacks, options.style)
   claim stacks.size == (old stacks).size + 1 and stacks[stacks.size - 1].at == result
   claim stacks[stacks.size - 1].blocks == old loose
   claim every pattern: Pattern {
@@ -215,7 +225,6 @@ pub fn bump(
   )
 
   bounds = bounds_of(lay_out(loose, origin, options.style))
-  obstacles = lay_out_stacks(stacks, options.style).flat_map(block => block.body)
   corner = origin.plus(set_aside(bounds, obstacles, options.bump_gap, options.bump_range))
   stacks.push(Stack(corner, loose))
   corner

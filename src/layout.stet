@@ -144,6 +144,12 @@ fn size_when_empty(part: Part, style: Style) -> Rect {
 
 fn sized(width: Int, height: Int) -> Rect { Rect { x: 0, y: 0, width, height } }
 
+// Returns the top left corner of one of the blocks.
+pub fn corner_in(blocks: [Placed], id: BlockId) -> Point {
+  block = blocks.first_where(each => each.id == id) else panic("the block was laid out")
+  block.bounds.corner()
+}
+
 // Returns the smallest rectangle that surrounds the blocks.
 pub fn bounds_of(blocks: [Placed]) -> Rect {
   require not blocks.is_empty()

@@ -8,7 +8,7 @@ import ./block {
   may_set_default, set_default, set_label,
 }
 import ./geometry { Extent, Point }
-import ./layout { lay_out }
+import ./layout { corner_in, lay_out }
 import ./outline { Style }
 import ./problem { Problem }
 
@@ -116,9 +116,7 @@ pub fn lift(edit stacks: List<Stack>, from: Location) -> List<Block> {
 
 // Returns the top left corner of a block that's in this stack.
 internal fn Stack.corner_of(self, id: BlockId, style: Style) -> Point {
-  placed = lay_out(@blocks, @at, style)
-  block = placed.first_where(each => each.id == id) else panic("the block is in this stack")
-  block.bounds.corner()
+  corner_in(lay_out(@blocks, @at, style), id)
 }
 
 internal fn Stack.set_label(

@@ -2,7 +2,8 @@
 
 import ./block { Block, BlockId, Site, Step, cut, fits_at_end, graft }
 import ./geometry { Point }
-import ./join { bump }
+import ./join { bump, obstacles_on }
+import ./layout { corner_in, lay_out }
 import ./options { Options }
 import ./stack { Location, Stack }
 
@@ -75,10 +76,14 @@ fn bump_leftovers(
   source: Stack,
   options: Options,
 ) -> List<Bumped> {
-  var bumped = List<Bumped>()
+  if leftovers.is_empty() { return [] }
+
+  placed = lay_out(source.blocks, source.at, options.style)
+  var obstacles = obstacles_on(stacks, options.style), bumped = List<Bumped>()
   for loose in take leftovers {
     id = loose[0].id
-    at = bump(edit stacks, loose, source.corner_of(id, options.style), options)
+    at = bump(edit stacks, loose, corner_in(placed, id), obstacles, options)
+    obstacles.append(obstacles_on(stacks.last_items(1), options.style))
     bumped.push(Bumped { block: id, at })
   }
 
