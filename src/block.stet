@@ -190,6 +190,17 @@ pub fn Block.default_in(self, part: Int) -> read Block? {
 
 // Empties one part, and returns what was in it. A socket keeps its default.
 internal fn Block.empty_part(edit self, part: Size) -> List<Block> {
+  claim result == (old @contents)[part]
+  claim @id == old @id and @shape == old @shape
+  claim every i in 0..@contents.size {
+    @contents[i] == (if i == part { [] } else { (old @contents)[i] })
+      and @default_in(i) == (old self).default_in(i)
+  }
+
+  claim every pattern: Pattern {
+    copies_in(self, pattern) + copies(result, pattern) == copies_in(old self, pattern)
+  }
+
   replace(edit @contents[part], [])
 }
 
@@ -423,18 +434,23 @@ pub fn graft(
     return graft(edit block.contents[step.part], path[1..], tail, block.shape.parts[step.part])
   }
 
-  fits = fits_at_end(blocks, [], tail[0].shape.form, holder)
-  if not fits { panic("blocks are only joined where they fit") }
+  if not fits_after(blocks, tail[0].shape.form, holder) {
+    panic("blocks are only joined where they fit")
+  }
+
   blocks.append(tail)
 }
 
 // Says whether a block of this form can be added to the end of the list that `path` leads to.
 pub fn fits_at_end(blocks: [Block], path: [Step], form: Form, holder: read Part? = none) -> Bool {
-  if path is [step, ..] {
-    block = blocks[step.block]
-    return fits_at_end(block.contents[step.part], path[1..], form, block.shape.parts[step.part])
-  }
+  claim result == may_go_at(blocks, path, list_at(blocks, path).size, form, holder)
 
+  [step, ..] = path else return fits_after(blocks, form, holder)
+  block = blocks[step.block]
+  fits_at_end(block.contents[step.part], path[1..], form, block.shape.parts[step.part])
+}
+
+fn fits_after(blocks: [Block], form: Form, holder: read Part?) -> Bool {
   last = blocks.last() else return holder?.admits(form) else true
   last.shape.form.joins_below() and form.joins_above()
 }

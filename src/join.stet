@@ -188,8 +188,18 @@ fn first_vacancy(block: Block, form: Form, may_cover: Bool) -> Connection? {
   none
 }
 
+// Says whether these are the strips of every block in every stack.
+pub spec fn are_obstacles_on(obstacles: [Rect], stacks: [Stack], style: Style) -> Bool {
+  (every stack in stacks { lay_out(stack.blocks, stack.at, style) returns _ })
+    and obstacles == stacks
+      .flat_map(stack => lay_out(stack.blocks, stack.at, style))
+      .flat_map(block => block.body)
+}
+
 // Returns what a bumped stack has to keep clear of.
 pub fn obstacles_on(stacks: [Stack], style: Style) -> List<Rect> {
+  claim are_obstacles_on(result, stacks, style)
+
   lay_out_stacks(stacks, style).flat_map(block => block.body)
 }
 
@@ -203,7 +213,7 @@ pub fn bump(
   options: Options,
 ) -> Point {
   proved require not loose.is_empty() and is_chain(loose)
-  proved require obstacles == obstacles_on(stacks, options.style)
+  proved require are_obstacles_on(obstacles, stacks, options.style)
   claim stacks.size == (old stacks).size + 1 and stacks[stacks.size - 1].at == result
   claim stacks[stacks.size - 1].blocks == old loose
   claim every pattern: Pattern {
@@ -219,7 +229,7 @@ pub fn bump(
     result.x - origin.x,
     result.y - origin.y,
     bounds_of(lay_out(old loose, origin, options.style)),
-    lay_out_stacks(old stacks, options.style).flat_map(block => block.body),
+    obstacles,
     options.bump_gap,
     options.bump_range,
   )

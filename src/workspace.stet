@@ -1,7 +1,8 @@
 // The stacks of an editor, and the calls that change them.
 
 import ./block {
-  Block, BlockId, Pattern, check_chain, copies, has_new_default, ids_of, is_chain, may_set_default,
+  Block, BlockId, Pattern, check_chain, copies, copies_in, has_new_default, ids_of, is_chain,
+  may_set_default,
 }
 import ./connection { Connection }
 import ./drag { Drag, Dropped, lifted_by }
@@ -14,7 +15,7 @@ import ./scene { Scene, drawn_on, lay_out_stacks }
 import ./stack {
   Stack, copies_on, found_is_owner, is_lifted_from, lift, locate, owner_of, remains_of,
 }
-import ./take_out { TakenOut, without_block }
+import ./take_out { TakenOut, is_bumped_from, is_handed_back, without_block }
 
 pub type Workspace {
   pub readonly options: Options,
@@ -111,6 +112,35 @@ pub fn Workspace.remove(edit self, id: BlockId) -> List<Block> fails Problem {
 // Takes out one block and closes the gap. What neither goes with it nor gets a place is bumped.
 // It's refused if that would put a stack's corner out of range, where it couldn't be loaded again.
 pub fn Workspace.take_out(edit self, id: BlockId) -> ignorable TakenOut fails Problem {
+  claim succeeds
+    == (old @drag is none
+      and owner_of(old @stacks, id)?.id == id
+      and every stack in without_block(old @stacks, locate(old @stacks, id), @options).0 {
+        is_in_range(stack.at)
+      })
+
+  claim if succeeds {
+    owner_of(old @stacks, id) is some(before) and is_handed_back(result.block, before)
+  }
+
+  // Nothing is lost, repeated or changed.
+  claim if succeeds {
+    every pattern: Pattern {
+      copies_on(@stacks, pattern) + copies_in(result.block, pattern)
+        == copies_on(old @stacks, pattern)
+    }
+  }
+
+  // The other stacks stay as they were, behind those that were bumped.
+  claim if succeeds {
+    kept = @stacks.size - result.bumped.size
+    kept >= 0 and remains_of(@stacks[..kept], old @stacks, id) and any source in old @stacks {
+      copies(source.blocks, :with_id(id)) > 0 and every i, report in result.bumped {
+        is_bumped_from(@stacks[kept + i], source, report, @options)
+      }
+    }
+  }
+
   @check_idle()
   location = locate(@stacks, id)
   if location.follow(@stacks).id != id { fail :is_default(id) }

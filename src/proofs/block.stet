@@ -119,6 +119,20 @@ pub proof fn found_is_listed(blocks: [Block], path: [Step], index: Int) {
   }
 }
 
+// What's below a block of the tree, and what's in each of its parts, are tails of the tree.
+pub proof fn tails_around(blocks: [Block], path: [Step], index: Int) {
+  spec listed = list_at(blocks, path)
+
+  require 0 <= index < listed.size
+
+  claim index + 1 == listed.size or has_tail(blocks, listed[index + 1..])
+  claim every inside in listed[index].contents { inside.is_empty() or has_tail(blocks, inside) }
+
+  if path is [step, ..] {
+    tails_around(blocks[step.block].contents[step.part], path[1..], index)
+  }
+}
+
 pub proof fn found_is_counted(blocks: [Block], path: [Step], index: Int, pattern: Pattern) {
   require 0 <= index < list_at(blocks, path).size
   claim copies(blocks, pattern) >= pattern.matches(list_at(blocks, path)[index])
