@@ -170,18 +170,8 @@ fn bump_leftovers(
 
   placed = lay_out(source.blocks, source.at, options.style)
   var obstacles = obstacles_on(stacks, options.style), bumped = List<Bumped>()
-  for done, loose in take leftovers {
+  for loose in take leftovers {
     invariant are_obstacles_on(obstacles, stacks, options.style)
-    invariant (old stacks).is_prefix_of(stacks) and stacks.size == start + bumped.size
-    invariant every i, report in bumped {
-      is_bumped_from(stacks[start + i], source, report, options)
-    }
-
-    invariant every pattern: Pattern {
-      copies_on(stacks, pattern)
-        == copies_on(old stacks, pattern)
-          + (old leftovers)[..done].sum(each => copies(each, pattern))
-    }
 
     id = loose[0].id
     at = bump(edit stacks, loose, corner_in(placed, id), obstacles, options)

@@ -151,6 +151,8 @@ pub proof fn has_one_owner(listed: [Block], id: BlockId, a: Block, b: Block) {
   i = listed.find(a) else never
   j = listed.find(b) else never
   split = max(i, j)
+
+  // If they were two blocks, there'd be a copy on each side of the split.
   prove matching(listed[split..], pattern) > 0
   prove i == j or matching(listed[..split], pattern) > 0
 }

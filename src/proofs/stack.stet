@@ -38,6 +38,8 @@ pub proof fn found_is_owner(stacks: [Stack], location: Location, id: BlockId) {
   found_is_listed(blocks, location.site.path, location.site.index)
   found_is_counted(blocks, location.site.path, location.site.index, :with_id(found.id))
   found_is_counted(blocks, location.site.path, location.site.index, :with_id(id))
+
+  // It's among the blocks that `owner_of` looks through.
   prove all_on(stacks).has(found)
   copies_on_are_listed(stacks, :with_id(id))
 
