@@ -46,7 +46,8 @@ hold one value, mouths that hold a stack, and line breaks.
 | On a Workspace | What it does |
 |-|-|
 | `Workspace(options)` | Makes an empty one. src/options.stet has the options and their defaults. |
-| `add(blocks, at)`, `remove(id)` | Adds a stack, or takes out a block with all inside and below it. |
+| `add(blocks, at)`, `remove(id)` | Adds a stack, or removes a block with all inside and below it. |
+| `take_out(id)` | Takes out one block and closes the gap. Returns it, and which blocks were bumped to where. |
 | `set_label(id, part, text, extent)` | Changes a label of one block or default. |
 | `set_default(id, part, default)` | Sets or replaces a socket's default, or clears it with `none`. Returns the old one. |
 | `start_drag(id, pointer)` | Lifts a block with all inside and below it. A showing default lifts its owner. |
@@ -61,15 +62,25 @@ belongs to its socket, and shows whenever no ordinary value covers it. In a scen
 so that you can draw it differently. In the trees, `block.default_in(part)` returns it, showing or
 hidden, and `contents` has only ordinary blocks, so save both. NOTES.md has its rules.
 
+`take_out` is for a step in the middle of a script, the loop around some steps, or the "+ 1" around a
+variable. A command goes with the values in its sockets, and leaves its place to its first filled
+mouth. A value leaves its place to its first operand. What's left over or doesn't fit, such as an
+"else" branch, is bumped. The result has the `block`, and in `bumped` each leftover's `block` id and
+the corner that it's now `at`. NOTES.md has the exact rules.
+
 A call that's refused fails with a `Problem`. A Workspace is a plain value, so for undo, keep a copy.
 
 Units are whole numbers, with lengths up to a million and coordinates up to ±1 billion. A drop that
-would put a stack's corner beyond that is refused, and the drag goes on until you move or cancel it.
+would put a stack's corner beyond that is refused, and the drag goes on until you move or cancel it. A
+`take_out` that would bump a stack beyond it is refused too.
 
 With 100,000 blocks, a move takes about 0.15 ms, and a lift, a scene or a drop 10 to 80 ms. A
 showing default counts as a block. Each `set_label`, `set_default` or `remove` searches the workspace,
 so calling one for each of 40,000 blocks takes about 5 s. To change every label or default, build a
 new workspace.
+
+With 100,000 blocks, `take_out` takes about 10 ms, since it works on a copy. If it bumps anything,
+add the time of a scene, and about 1 ms for each leftover.
 
 Nesting is handled by recursion, and has no limit. In a native build 100,000 levels have worked and a
 million panic, but a browser's stack holds only hundreds.
@@ -88,6 +99,13 @@ million panic, but a browser's stack holds only hundreds.
   as such. That a default's rectangle fills its socket is only tested.
 - `start_drag` and `remove` take just the chosen block with all that's inside and below it, exactly
   as they were, with their defaults. A drag from a showing default takes its owner.
+- After `take_out`, each block and default is either handed back or still on the workspace, just
+  once, with its labels. Each default is still in its socket. What's handed back is the chosen block
+  with its defaults and, unless it's a value, the values in its sockets.
+- `take_out` leaves every other stack with the same blocks, place and order. What's left of the
+  block's own stack keeps its corner and its place in the order. Each block that's reported as bumped
+  starts a stack in front of those, at the reported corner, with all that was inside and below it. It's
+  at most `bump_range` to the right of and below where it was. No other stack is added.
 - `set_default` gives the socket just the new default, keeps its value, and returns the old default.
   No other block or default is added, lost or given another label. That they all stay in their places
   is only tested.
@@ -101,8 +119,8 @@ million panic, but a browser's stack holds only hundreds.
 - A bumped stack is set down where the drop says, at most `bump_range` to the right of and below
   where the layout had it once the held blocks were lifted.
 - If sliding right or down within that range can take a stack `bump_gap` clear of every other block,
-  the search for a place finds the shortest such slide. That a drop gives the search your gap and
-  every stack, and uses its answer, is only tested.
+  the search for a place finds the shortest such slide. That a drop or `take_out` gives the search
+  your gap and every stack, and uses its answer, is only tested.
 - The options stay as you gave them.
 - Starting, moving and canceling a drag leave the trees as they were.
 - Adding a workspace's stacks to a new one always succeeds, and gives the same stacks.
@@ -111,6 +129,8 @@ million panic, but a browser's stack holds only hundreds.
   order. Besides those, `start_drag` refuses a hidden default and `remove` any default. `add` also
   refuses a stack that's empty, doesn't interlock or repeats an id, and no other. When `set_label`
   succeeds is only tested.
+- `take_out` refuses an unknown id, a default, any call during a drag, and an outcome in which a
+  stack's corner is out of range. It refuses nothing else.
 - `with_default` and `set_default` refuse a part that isn't a socket, and a default that doesn't fit or
   has a socket or mouth. `with_default` also refuses a second default for a socket. `set_default` also
   refuses an unknown block, an id that's in use other than by the old default, and any call during a
@@ -123,11 +143,13 @@ running out of stack in a deep nest.
 - The rectangles, and that scenes and drags use your style.
 - The order of the blocks in the stacks that a drag does change: that the held blocks land at the
   previewed connection, and where displaced blocks are reattached.
+- How `take_out` closes the gap: which blocks get the place, that the rest of that stack stays in
+  order, and which blocks are bumped, in what order.
 - That a drop does just what the marker showed.
 - That `set_label` changes the label that you name, and no other, whether it's a block's or a
   default's.
 - Which block or default is found at a point.
 
-Each has examples. Random sessions of drags, with random styles, options and defaults, are also
-compared with a plain model, which takes its rectangles from the package. Blocks that have left their
-place are checked to snap just as if they'd come from a shelf.
+Each has examples. Random sessions of dragging and taking out blocks, with random styles, options and
+defaults, are also compared with a plain model, which takes its rectangles from the package. Blocks
+that have left their place are checked to snap just as if they'd come from a shelf.
