@@ -86,69 +86,83 @@ Nesting is handled by recursion, and has no limit. In a native build 100,000 lev
 million panic, but a browser's stack holds only hundreds.
 
 ## What's proved
-- No tree has a value in a socket of the wrong type, or blocks joined where their shapes don't fit.
+The proofs are about calls that return. They rule out a panic over blocks that don't fit, but not
+others, such as running out of stack in a deep nest. They take every position from the layout, which
+is only tested.
+
+### The trees
+- No value is in a socket of the wrong type, and no blocks are joined where their shapes don't fit.
 - A default is only ever in a socket that takes its type, and has no socket or mouth of its own.
-- A drag offers every connection that the held blocks fit, and no other. So no drop panics over a
-  misfit, whether it's joining the held blocks or reattaching a displaced one.
-- Each block and default, showing or hidden, is on the workspace exactly once, and a drop has the same
-  blocks after it as before, with the same shapes and labels. A cycle can't be written down at all,
-  since each block owns what's inside it.
-- During a drag and after it, each default is in the same socket of the same block, with the same id
-  and labels.
+- Each block and default, showing or hidden, is on the workspace exactly once. A cycle can't be
+  written down at all, since each block owns what's inside it.
 - A scene lists each socket's value, or else its default, and never both. It marks just the defaults
-  as such. That a default's rectangle fills its socket is only tested.
+  as such.
+- Adding a workspace's stacks to a new one always succeeds, and gives the same stacks.
+- The options stay as you gave them.
+
+### Dragging
 - `start_drag` and `remove` take just the chosen block with all that's inside and below it, exactly
   as they were, with their defaults. A drag from a showing default takes its owner.
-- After `take_out`, each block and default is either handed back or still on the workspace, just
-  once, with its labels. Each default is still in its socket. What's handed back is the chosen block
-  with its defaults and, unless it's a value, the values in its sockets.
-- `take_out` leaves every other stack with the same blocks, place and order. What's left of the
-  block's own stack keeps its corner and its place in the order. Each block that's reported as bumped
-  starts a stack in front of those, at the reported corner, with all that was inside and below it. It's
-  at most `bump_range` to the right of and below where it was. No other stack is added.
-- `set_default` gives the socket just the new default, keeps its value, and returns the old default.
-  No other block or default is added, lost or given another label. That they all stay in their places
-  is only tested.
-- Stacks that aren't lifted from or joined keep their blocks, places and order. What's left of the
-  one that's lifted from keeps its corner, and so does one that's joined `:below` or `:inside`. That
-  a stack stays still when blocks go above or around it is only tested.
-- The preview changes only when it goes out of `reach` or another connection is closer by more than
-  `switch_margin`. Then it does change, to the nearest in reach if there is one. The preview that a
-  drag starts with is also kept by being near where the block was. Where that place and each
-  connection are, and which is previewed as a drag starts, are only tested.
-- A bumped stack is set down where the drop says, at most `bump_range` to the right of and below
-  where the layout had it once the held blocks were lifted.
-- If sliding right or down within that range can take a stack `bump_gap` clear of every other block,
-  the search for a place finds the shortest such slide. That a drop or `take_out` gives the search
-  your gap and every stack, and uses its answer, is only tested.
-- The options stay as you gave them.
 - Starting, moving and canceling a drag leave the trees as they were.
-- Adding a workspace's stacks to a new one always succeeds, and gives the same stacks.
-- A call that fails leaves the workspace as it was. `start_drag`, `drag_to`, `drop` and `remove` fail
-  only for an unknown id, a pointer or a stack's corner that's out of range, or a call that's out of
-  order. Besides those, `start_drag` refuses a hidden default and `remove` any default. `add` also
-  refuses a stack that's empty, doesn't interlock or repeats an id, and no other. When `set_label`
-  succeeds is only tested.
-- `take_out` refuses an unknown id, a default, any call during a drag, and an outcome in which a
-  stack's corner is out of range. It refuses nothing else.
-- `with_default` and `set_default` refuse a part that isn't a socket, and a default that doesn't fit or
-  has a socket or mouth. `with_default` also refuses a second default for a socket. `set_default` also
-  refuses an unknown block, an id that's in use other than by the old default, and any call during a
-  drag. They refuse nothing else.
+- A drag considers every connection that the held blocks fit, and no other. That doesn't mean that
+  each can be reached: if two line up at the same point, dragging there only ever picks one of them.
+  It can happen within one stack, when the held block has two empty mouths (see REVIEWS.md).
+- The preview changes just when it goes out of `reach`, or another connection is closer by more than
+  `switch_margin`. It then goes to the nearest in reach, if there is one. The preview that a drag
+  starts with is also kept while the block is near where it was.
+- A drop loses no block, adds none, and changes no shape or label. During a drag and after it, each
+  default is in the same socket of the same block, with the same id and labels.
+- Stacks that aren't lifted from or joined keep their blocks, places and order. The one that's lifted
+  from or joined keeps its corner, unless blocks go above or around a block in it.
 
-The proofs are about calls that return. Apart from a misfit, they don't rule out a panic, such as
-running out of stack in a deep nest.
+### Taking out a block, and setting a default
+- After `take_out`, each block and default is either handed back or still on the workspace, just
+  once, with its labels. Each default is still in its socket.
+- What's handed back is the chosen block with its defaults. A command, hat or cap also keeps the
+  values in its sockets.
+- Every other stack keeps its blocks, place and order. What's left of the block's own stack keeps its
+  corner and its place in the order.
+- The only new stacks are those that are reported as bumped. They're in front, and each has all that
+  was inside and below its first block.
+- `set_default` gives the socket the new default, keeps its value, and returns the old default. No
+  other block or default is added, lost or given another label.
+
+### Bumping
+- A bumped stack is where the call says, at most `bump_range` to the right of and below where it was.
+  For a drop, that's where it was once the held blocks had been lifted.
+- The search for a place finds the shortest slide, right or down, that takes the rectangle around the
+  stack `bump_gap` clear of every other block. If there's none within `bump_range`, the stack may land
+  on other blocks.
+
+### Refusals
+A call that fails leaves the workspace as it was. These calls refuse just what's listed.
+
+| Call | What it refuses |
+|-|-|
+| `add` | A stack that's empty, doesn't interlock, repeats an id or uses one that's taken. A corner that's out of range. A call during a drag. |
+| `remove` | An unknown id, a default, or a call during a drag. |
+| `take_out` | The same as `remove`, or leaving a stack's corner out of range. |
+| `start_drag` | An unknown id, a hidden default, a pointer that's out of range, or a call during a drag. |
+| `drag_to` | A pointer that's out of range, or a call with no drag. |
+| `drop` | Leaving a stack's corner out of range, or a call with no drag. |
+| `with_default` | A part that isn't a socket, or already has a default. A default that doesn't fit, or has a socket or mouth. |
+| `set_default` | An unknown block, or a part that isn't a socket. A default that doesn't fit, or has a socket or mouth. An id that's in use, unless it's the old default's. A call during a drag. |
 
 ## What's only tested
-- The rectangles, and that scenes and drags use your style.
-- The order of the blocks in the stacks that a drag does change: that the held blocks land at the
-  previewed connection, and where displaced blocks are reattached.
-- How `take_out` closes the gap: which blocks get the place, that the rest of that stack stays in
-  order, and which blocks are bumped, in what order.
-- That a drop does just what the marker showed.
+- The rectangles, that a default fills its socket, and that scenes and drags use your style.
+- Which block or default is found at a point.
+- Where the held blocks are as a drag starts, which connection is previewed then, and where each
+  connection lines up.
+- That a drop does just what the marker showed, that the held blocks land at the previewed connection,
+  and where displaced blocks are reattached.
+- That a stack stays still when blocks go above or around it.
+- That the other blocks stay in order, in a stack that's changed by a drop, `remove`, `take_out` or
+  `set_default`. Also that `set_default` moves no stack.
+- Which blocks get the place of one that's taken out, and which are bumped, in what order.
+- That a drop or `take_out` gives the search for a place your gap and every stack, and uses its answer.
 - That `set_label` changes the label that you name, and no other, whether it's a block's or a
   default's.
-- Which block or default is found at a point.
+- When `set_label` and `holding` succeed. You need `holding` to rebuild blocks from a saved file.
 
 Each has examples. Random sessions of dragging and taking out blocks, with random styles, options and
 defaults, are also compared with a plain model, which takes its rectangles from the package. Blocks
