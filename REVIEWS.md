@@ -60,3 +60,54 @@ These are as README.md or NOTES.md describes them, but could hurt a user.
   drops that were out of range were refused.
 - 100,000 stacks at one point, with extreme ids that share their low bits, and a value with 20,000
   operands and defaults.
+
+## 2027-01-09, second review, at 1bcb9bb
+No new kind of bug was found, but the one above is wider than it and README.md say. The blocks are as
+above, and an *until* is a command with a label 40 wide, a socket and a mouth.
+
+### Bug: a connection that fits can be unreachable with one mouth, or none
+In each case, the held block's corner was moved to every whole point from (-100, -250) to (199, 399),
+coming from afar, from above and from below. Rule 9 says "I'm offered every connection that fits".
+
+1. **A loop with one mouth can't be inserted above another loop.** Labels are 20 tall. Step 1 has loop 2
+   below it, which holds step 3. Until 9 holds a plus, whose first socket holds a plus, whose first
+   socket holds a number, as in "repeat until x + 1 < 10". Drag 9 from elsewhere to (0, 40).
+   - Right: `below(1)`, giving 1, 9, 2, since "Lining up its top inserts it". With one plus fewer,
+     that's the answer.
+   - Seen: `around(3, 2)`. The drop puts 9 inside loop 2, around step 3. `below(1)` isn't previewed at
+     any point. Nor is it with labels 28 tall and one plus.
+2. **A value can't replace an expression,** in the style `Style { padding_x: 0 }`. Labels are 16 tall.
+   Move 1 holds plus 3, whose first socket holds number 2. Drag number 9 from elsewhere.
+   - Right: `inside(1, 1)` is previewed somewhere, as it is in the standard style.
+   - Seen: only `inside(3, 0)` and `inside(3, 2)`. At (46, 8), the drop replaces 2, and never the plus.
+3. **A plain step can't go below a stack** that ends one step above another. Labels are 16 tall. Add
+   step 1 at (0, 0) and then step 2 at (0, 80), as an editor with a grid might. Drag step 9 from
+   elsewhere.
+   - Right: `below(1)` is previewed somewhere, as it is at (0, 40) if 2 is one unit lower.
+   - Seen: `above(2)` at (0, 40), and `below(1)` at no point, though nothing covers step 1.
+
+### For the owner to decide
+These follow NOTES.md, but could hurt a user. Labels are 16 tall.
+- **A drop can hide another stack completely, and the editor isn't told.** Step 1 is at (0, 0) and step
+  2 at (0, 80). Drop steps 7, 8 and 9 below 1. Then 8 covers 2 exactly, so 2 looks lost and can't be
+  pressed. Rule 10 keeps it from being moved. Should it be bumped, or reported?
+- **A bumped "else" branch can land within reach of the script.** Choice 1 holds steps 2 and 3, one in
+  each mouth, and has steps 4 and 5 below it. Take out 1, and 3 is bumped to (16, 136). A click on 3
+  that sends one `drag_to`, even to the same point, then joins it below 5, where it would run.
+- **Lining up a loop's top exactly may still wrap.** Use case 1's blocks. Move 9 up from (0, 140) to
+  (0, 40), a unit at a time, and drop it: it wraps step 3. From above, it's inserted. The connections are
+  4 apart, which is within `switch_margin`, so whichever is met first stays. With three pluses, it's
+  the approach from above that wraps.
+
+### Tried, with nothing wrong
+- From a project that added the package, 24,000 drags moved a unit at a time, with labels 10 to 50 tall,
+  among changes of label and `take_out`. A click moved no block, repeating a move changed no preview, a
+  copy made during a drag dropped the same way, and `block_at` found each label's block in its stack.
+- After each of those, saving as JSON, and rebuilding by `holding` and `with_default`, gave the same
+  stacks and scene. The caller has to write its own records for that, since `Stack` isn't `Json`.
+- Nine ways for a caller to forge or change a block, a stack or the options directly. None compiles.
+- The 113 tests pass as JavaScript and as Wasm, and so does a stack of 200,000. In node, a chain of
+  1,600 else-ifs works, and one of 3,200 runs out of stack, as README.md warns.
+- Times: 50,000 steps dropped into 50,000, an expression 50,000 deep dropped in a socket, and sockets that
+  list 1,000 types all took under 40 ms a call. Over 100,000 steps, a move takes about 0.2 ms for each
+  empty mouth of the held block, so 19 ms with 100 of them.
