@@ -1,16 +1,5 @@
 # Notes
 
-## Open questions
-Taking out a block, just as its ticket describes, would sometimes break a rule that must always hold.
-The rule wins in each case. Are these the outcomes that you want?
-- A value's first operand may have the wrong type for the socket, as when "3 < 4" is taken out of an
-  "if" (rule 2). It's bumped with the other operands, even if a later one would fit. Should that one
-  get the place instead?
-- The commands in the first filled mouth may end in a cap, which nothing can follow (rule 2). They
-  still take the block's place, and the blocks that were below it are bumped.
-- A leftover's corner may land beyond ±1 billion, where it couldn't be loaded again (rule 11). The
-  call is refused, as such a drop is.
-
 ## Rules that must always hold
 1. A block never ends up inside or below itself.
 2. A value never sits in a socket of the wrong type, and blocks only join where their shapes fit.
@@ -84,10 +73,11 @@ The rule wins in each case. Are these the outcomes that you want?
 
 ### Taking out one block
 - A command, hat or cap goes with the values in its sockets. The commands in its first filled mouth
-  take its place. The blocks that were below it follow them, unless they end in a cap. If no mouth is
-  filled, the blocks below just move up.
+  take its place. The blocks that were below it follow them, or are bumped if those commands end in a
+  cap. If no mouth is filled, the blocks below just move up.
 - A value goes with only its defaults. It gives its place to the first ordinary value in its own
-  sockets, if that one fits there. Otherwise its socket is left empty, or shows its default.
+  sockets, if that one fits there. Otherwise that one is bumped with the other operands, even if a
+  later one would fit, and the socket is left empty or shows its default.
 - Blocks that neither go with it nor get a place are leftovers. That includes the commands in a
   value's mouth. They're bumped once the gap has closed, each with everything inside and below it,
   starting from where it was before the call.
@@ -96,4 +86,5 @@ The rule wins in each case. Are these the outcomes that you want?
 - The stack keeps its corner and its place in the order, or is gone if nothing is left of it. Nothing
   snaps.
 - The ids of the block, and of the defaults and values that go with it, become free.
-- The call is refused if it would bump a stack's corner beyond ±1 billion.
+- The call is refused if it would bump a stack's corner beyond ±1 billion, where it couldn't be
+  loaded again.
