@@ -14,7 +14,7 @@ pub fn make(id: BlockId, take form: Form, take parts: List<Part>) -> Block {
 
 pub fn start(id: BlockId) -> Block { make(id, :hat, [label(80)]) }
 
-pub fn step(id: BlockId) -> Block { make(id, :command, [label(60)]) }
+pub fn step(id: BlockId, width: u8 = 60) -> Block { make(id, :command, [label(width)]) }
 
 pub fn stop(id: BlockId) -> Block { make(id, :cap, [label(40)]) }
 
@@ -28,6 +28,10 @@ pub fn forever(id: BlockId) -> Block { make(id, :cap, [label(60), :mouth]) }
 
 pub fn if_else(id: BlockId) -> Block {
   make(id, :command, [label(20), socket("boolean"), :mouth, label(40), :mouth])
+}
+
+pub fn choice(id: BlockId, first: [Block], second: [Block]) -> Block {
+  make(id, :command, [label(40), :mouth, label(40), :mouth]).holding(1, first).holding(3, second)
 }
 
 pub fn number(id: BlockId) -> Block { make(id, :value("number"), [label(20)]) }

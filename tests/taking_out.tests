@@ -2,18 +2,14 @@
 
 import snap_blocks { Block, BlockId, Bumped, Point, TakenOut, Workspace }
 import ./kit {
-  at, corner_of, forever, grab, label, make, move, number, outline, outlines, plus, rect, socket,
-  start, stop, truth, if_else, variable, workspace_of,
+  at, choice, corner_of, forever, grab, label, make, move, number, outline, outlines, plus, rect,
+  socket, start, stop, truth, if_else, variable, workspace_of,
 }
 
 fn step(id: BlockId) -> Block { make(id, :command, [label(40)]) }
 
 fn loop_around(id: BlockId, inside: [Block]) -> Block {
   make(id, :command, [label(40), :mouth]).holding(1, inside)
-}
-
-fn choice(id: BlockId, first: [Block], second: [Block]) -> Block {
-  make(id, :command, [label(40), :mouth, label(40), :mouth]).holding(1, first).holding(3, second)
 }
 
 // Move 1, whose default is number 2.

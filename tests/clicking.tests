@@ -1,0 +1,39 @@
+// A drag that stays within the switch margin of where it began is only a click.
+
+import snap_blocks { Dropped, Options, Workspace }
+import ./kit { at, choice, grab, outlines, step, workspace_of }
+
+// Returns a workspace on which an "else" branch, 3, has been bumped to just below a script, and
+// then lifted.
+fn holding_a_leftover() -> Workspace {
+  var space = workspace_of([[choice(1, [step(2, 40)], [step(3, 40)]), step(4, 40), step(5, 40)]])
+  expect space.take_out(1).bumped.map(each => (each.block, each.at)) == [(3, at(16, 136))]
+
+  grab(edit space, 3)
+  space
+}
+
+test "a click on a loose stack previews nothing, and leaves it where it's held" {
+  var space = holding_a_leftover()
+  corner = each(at(16, 136), at(16, 130), at(12, 132))
+  expect space.drag_to(corner) is none and space.scene().marker is none
+  expect space.drop() == Dropped { connection: none, displaced: none }
+  expect outlines(space) == ["2 4 5", "3"] and space.stacks[1].at == corner
+}
+
+test "a loose stack that has left the margin snaps, even back where it began" {
+  var space = holding_a_leftover()
+  expect space.drag_to(each(at(16, 129), at(11, 131))) == :below(5)
+  expect space.drag_to(at(16, 136)) == :below(5)
+
+  space.drop()
+  expect outlines(space) == ["2 4 5 3"]
+}
+
+test "a click doesn't pull a block off, even if the reach is less than the margin" {
+  var space = workspace_of([[step(1), step(2)]], Options { reach: 2 })
+  grab(edit space, 2)
+  expect space.drag_to(at(6, 40)) == :below(1)
+  expect space.drag_to(at(7, 40)) is none
+  expect space.drag_to(at(6, 40)) is none
+}
