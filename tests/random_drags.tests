@@ -357,6 +357,31 @@ test "taking scripts apart agrees with the model, and meets every kind of heir a
   ]
 }
 
+test "a click on any block changes no connection, however the hand shakes" (
+  seed: u64,
+  reach: u8,
+  switch_margin: u8,
+) {
+  var rng = random.new(seed)
+  var space = scattered_scripts(edit rng, Options { reach, switch_margin })
+  before = model_of(space.stacks)
+  margin = Int(switch_margin)
+
+  for _ in 0..20 {
+    pressed = rng.choice(before.shapes.keys().filter(id => not before.is_hidden(id)))
+      else panic("there are blocks")
+    pointer = at(rng.below(400), rng.below(400))
+    space.start_drag(pressed, pointer)
+    for _ in 0..rng.below(5) {
+      shake = at(rng.between(-margin, margin), rng.between(-margin, margin))
+      if distance(shake, at(0, 0)) <= F64(margin) { space.drag_to(pointer.plus(shake)) }
+    }
+
+    space.drop()
+    expect model_of(space.stacks) == before
+  }
+}
+
 fn kind_of(dropped: Dropped) -> Text {
   joined = name_of(dropped.connection else return "loose")
   match dropped.displaced?.fate {
