@@ -19,6 +19,7 @@
 14. Taking out a block loses nothing. Every block is either handed back to me or still on the
     workspace, just once, with its labels and defaults.
 15. Taking out a block leaves every other stack just as it was.
+16. A click changes no connection, even if my hand moves by as much as the switch margin.
 
 ## Other rules
 - How near "nearby" is, and how much closer "clearly closer" is, are options. Their standard values
@@ -34,8 +35,10 @@
 - A drag starts by previewing the connection that the block had. Until the preview first changes,
   being near where the block was keeps that connection too. That matters for a tall value, whose
   socket shrinks without it.
-- A click changes no connection. But any `drag_to`, even to the same point, lets a loose stack snap
-  to a connection in reach.
+- A drag is a click until the blocks have been more than `switch_margin` from where they were. Till
+  then the preview doesn't change, even if `reach` is less than that. So a whole stack previews
+  nothing, and a drop sets it down loose where it's held. Afterward it snaps as usual, even back at
+  its starting point.
 - A displaced command goes below the last dropped block. If that's a cap, it goes in the cap's first
   empty mouth. Failing those, it's bumped.
 - A displaced value goes in the first socket that takes it and has neither a value nor a default, in

@@ -57,6 +57,9 @@ hold one value, mouths that hold a stack, and line breaks.
 | `stacks` | The block trees. They don't change until the drop, so they're always safe to save. |
 | `scene()` | The rectangles in drawing order, and the marker. A block's role is `:resting`, `:held` or `:marker`. |
 
+A click changes no connection: a drag keeps the preview that it starts with until the blocks have been
+more than `switch_margin` from where they were. For a whole stack, that's no preview.
+
 A socket can come filled in, as in `Block(1, move).with_default(1, Block(2, ten))`. That *default*
 belongs to its socket, and shows whenever no ordinary value covers it. In a scene it has `is_default`,
 so that you can draw it differently. In the trees, `block.default_in(part)` returns it, showing or
@@ -107,9 +110,12 @@ is only tested.
 - A drag considers every connection that the held blocks fit, and no other. That doesn't mean that
   each can be reached: if two line up at the same point, dragging there only ever picks one of them.
   It can happen within one stack, when the held block has two empty mouths (see REVIEWS.md).
-- The preview changes just when it goes out of `reach`, or another connection is closer by more than
-  `switch_margin`. It then goes to the nearest in reach, if there is one. The preview that a drag
-  starts with is also kept while the block is near where it was.
+- The preview doesn't change until the held blocks have been more than `switch_margin` from where
+  they began. After that, it changes just when it goes out of `reach`, or another connection is
+  closer by more than `switch_margin`. It then goes to the nearest in reach, if there is one. The
+  preview that a drag starts with is also kept while the block is near where it was.
+- If the pointer stays within `switch_margin` of where it was pressed, a drop makes the same
+  connection as it would with no move at all.
 - A drop loses no block, adds none, and changes no shape or label. During a drag and after it, each
   default is in the same socket of the same block, with the same id and labels.
 - Stacks that aren't lifted from or joined keep their blocks, places and order. The one that's lifted

@@ -1,5 +1,9 @@
 // Rules about several calls, which are proved for every workspace.
 
+import ./src/block { BlockId }
+import ./src/drag { Drag }
+import ./src/geometry { Point }
+import ./src/snap { square }
 import ./src/workspace { Workspace }
 
 // Whatever an editor saves, even during a drag, can be loaded again just as it was.
@@ -14,4 +18,28 @@ pub fn loads_again(saved: Workspace) -> Bool {
   }
 
   loaded.stacks == saved.stacks
+}
+
+// However the hand shakes within the switch margin, a drop makes the connection that it would have
+// made with no move at all.
+pub fn click_keeps_connection(
+  space: Workspace,
+  id: BlockId,
+  pressed: Point,
+  moves: [Point],
+) -> Bool {
+  spec margin = space.options.switch_margin
+
+  proved require every pointer in moves { square(pressed, pointer) <= margin * margin }
+  claim if succeeds { result }
+
+  still = Drag(space.stacks, id, pressed, space.options)
+  var shaken = copy still
+  for pointer in moves {
+    invariant shaken.has_only_moved(still)
+
+    shaken.move_to(pointer, space.options)
+  }
+
+  shaken.outcome(space.options).1.connection == still.outcome(space.options).1.connection
 }

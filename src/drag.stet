@@ -8,7 +8,7 @@ import ./layout { Placed, lay_out, shows }
 import ./options { Options }
 import ./problem { Problem }
 import ./scene { Marker, Scene, drawn_on, lay_out_stacks }
-import ./snap { choose, is_kept, is_right_choice, keeps }
+import ./snap { choose, is_kept, is_right_choice, is_within, keeps, square }
 import ./stack { Stack, copies_on, is_lifted_from, lift, locate, owner_of, remains_of }
 import ./target { Target, find_targets, offers }
 
@@ -24,6 +24,10 @@ pub type Drag {
   // Every connection that the held blocks fit, and the position of the one that's previewed.
   targets: List<Target>,
   previewed: Size?,
+
+  // Where the blocks were lifted from, until they've been more than the switch margin from there.
+  // So far the drag may be only a click, and its preview doesn't change.
+  click: Point?,
 
   // Where the blocks were lifted from, until the preview first changes. A socket shrinks without
   // its value, perhaps by more than the reach, so being near here keeps the connection that they
@@ -50,16 +54,25 @@ pub spec fn Drag.copies(self, pattern: Pattern) -> Int {
 pub spec fn Drag.follows(self, before: Drag, pointer: Point, options: Options) -> Bool {
   reach = options.reach
   margin = options.switch_margin
+  is_click = before.click is some(start) and square(start, @corner) <= margin * margin
+  stays =
+    is_click or (before.origin is some(point) and is_kept(@targets, point, @corner, reach, margin))
+  click = if is_click { before.click } else { none }
   origin = if @previewed == before.previewed { before.origin } else { none }
 
   @corner.x == pointer.x + @grip.x
     and @corner.y == pointer.y + @grip.y
-    and identical(self, Drag { ..before, corner: @corner, previewed: @previewed, origin })
-    and if before.origin is some(point) and is_kept(@targets, point, @corner, reach, margin) {
+    and identical(self, Drag { ..before, corner: @corner, previewed: @previewed, click, origin })
+    and if stays {
       @previewed == before.previewed
     } else {
       is_right_choice(@targets, @corner, before.previewed, @previewed, reach, margin)
     }
+}
+
+// Says whether this drag is the same as `before`, apart from where the blocks are held.
+pub spec fn Drag.has_only_moved(self, before: Drag) -> Bool {
+  identical(self, Drag { ..before, corner: @corner })
 }
 
 // Says whether dropping the held blocks could give these stacks, without disturbing any other.
@@ -118,7 +131,8 @@ pub fn Drag.new(stacks: [Stack], id: BlockId, pointer: Point, options: Options) 
   previewed = targets.find_where(target => target.connection == home)
   origin = previewed.map(_ => corner)
 
-  Drag { held, rest, corner, grip: corner.minus(pointer), targets, previewed, origin }
+  grip = corner.minus(pointer)
+  Drag { held, rest, corner, grip, targets, previewed, click: corner, origin }
 }
 
 pub fn Drag.move_to(edit self, pointer: Point, options: Options) {
@@ -127,6 +141,9 @@ pub fn Drag.move_to(edit self, pointer: Point, options: Options) {
   @corner = pointer.plus(@grip)
   reach = options.reach
   margin = options.switch_margin
+  if @click is some(start) and is_within(start, @corner, margin) { return }
+
+  @click = none
   if @origin is some(origin) and keeps(@targets, origin, @corner, reach, margin) { return }
 
   chosen = choose(@targets, @corner, @previewed, reach, margin)

@@ -78,7 +78,9 @@ pub spec fn is_right_choice(
   is_nearest and (old_squared > reach * reach or leads_by(margin, squared, old_squared))
 }
 
-spec fn square(a: Point, b: Point) -> Int { (a.x - b.x) * (a.x - b.x) + (a.y - b.y) * (a.y - b.y) }
+pub spec fn square(a: Point, b: Point) -> Int {
+  (a.x - b.x) * (a.x - b.x) + (a.y - b.y) * (a.y - b.y)
+}
 
 // √near + margin < √far
 spec fn leads_by(margin: Int, near: Int, far: Int) -> Bool {
@@ -116,6 +118,13 @@ fn find_nearest(targets: [Target], corner: Point, reach: Length) -> (Size, Squar
   }
 
   nearest
+}
+
+// Says whether the points are at most `distance` apart.
+pub fn is_within(a: Point, b: Point, distance: Length) -> Bool {
+  claim result == (square(a, b) <= distance * distance)
+
+  squared_distance_within(a, b, distance) is not none
 }
 
 // Returns none if the points are more than `reach` apart.

@@ -116,7 +116,8 @@ fn drag_at_random(edit space: Workspace, edit rng: random.Rng) -> Dropped {
 
   var corner = corner_of(space, held)
   var previewed = model.lift(held)
-  var origin = previewed.map(_ => corner)
+  var origin = previewed.map(_ => corner), has_left = false
+  began = corner
   offers = model.offers(held, rest.scene(), lifted.scene())
 
   space.start_drag(pressed, corner)
@@ -126,7 +127,10 @@ fn drag_at_random(edit space: Workspace, edit rng: random.Rng) -> Dropped {
 
     next = space.drag_to(corner)
     distances = Map.of(offers.keys(), offer => (offer, distance(offers[offer], corner)))
-    if origin is some(point) and is_kept(distance(point, corner), distances, space.options) {
+    if distance(began, corner) > F64(space.options.switch_margin) { has_left = true }
+    if not has_left {
+      expect next == previewed
+    } else if origin is some(point) and is_kept(distance(point, corner), distances, space.options) {
       expect next == previewed
     } else {
       check_preview(distances, previewed, next, space.options)
