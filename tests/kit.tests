@@ -4,7 +4,9 @@ import snap_blocks {
   Block, BlockId, Displaced, Extent, Form, Options, Part, Point, Rect, Shape, Workspace,
 }
 
-pub fn label(width: u8) -> Part { :label("{width} wide", Extent { width, height: 16 }) }
+pub fn label(width: u8, height: u8 = 16) -> Part {
+  :label("{width} wide", Extent { width, height })
+}
 
 pub fn socket(type_name: Str) -> Part { :socket(:one_of([type_name])) }
 

@@ -1,0 +1,103 @@
+// Connections that would line up at the same spot get points of their own.
+
+import snap_blocks { Block, BlockId, Connection, Displaced, Options, Point, Style, Workspace }
+import ./kit {
+  at, choice, corner_of, grab, label, make, move, number, outlines, plus, socket, step,
+  workspace_of,
+}
+
+const far_away = Point { x: -5000, y: -5000 }
+
+// Returns a workspace with these stacks at these corners, on which `held` is being dragged.
+fn dragging(
+  held: Block,
+  stacks: [(List<Block>, Point)],
+  options: Options = Options {},
+) -> Workspace {
+  var space = workspace_of([], options)
+  for (blocks, corner) in stacks { space.add(blocks, corner) }
+  space.add([held], far_away)
+  grab(edit space, held.id)
+  space
+}
+
+fn preview_from_afar(edit space: Workspace, corner: Point) -> Connection? {
+  space.drag_to(far_away)
+  space.drag_to(corner)
+}
+
+// Each plus is in the first socket of the one before, and the last holds a number.
+fn pluses(count: Int, id: BlockId, label_height: u8) -> Block {
+  if count == 0 { return make(id, :value("number"), [label(20, label_height)]) }
+
+  make(id, :value("number"), [socket("number"), label(10, label_height), socket("number")])
+    .holding(0, [pluses(count - 1, id + 1, label_height)])
+}
+
+// Step 1 has loop 2 below it, which holds step 3. Block 9 is a "repeat until" with a condition.
+fn until_over_a_loop(plus_count: Int, label_height: u8) -> Workspace {
+  word = label(40, label_height)
+  inner = make(2, :command, [word, :mouth]).holding(1, [make(3, :command, [word])])
+  until = make(9, :command, [word, socket("number"), :mouth])
+    .holding(1, [pluses(plus_count, 10, label_height)])
+  dragging(until, [([make(1, :command, [word]), inner], at(0, 0))])
+}
+
+test "a loop with a tall condition can go above another loop, or around that one's step" {
+  var space = until_over_a_loop(2, 20)
+  expect preview_from_afar(edit space, at(13, 40)) == :around(3, 2)
+  expect preview_from_afar(edit space, at(0, 40)) == :below(1)
+
+  space.drop()
+  expect space.stacks.map(stack => stack.blocks.map(block => block.id)) == [[1, 9, 2]]
+}
+
+test "lining up a loop's top inserts it, whichever way it came" {
+  (plus_count, from, stride) = each((2, 140, -1), (3, -60, 1))
+  var space = until_over_a_loop(plus_count, 16)
+  for done in 0..100 { space.drag_to(at(0, from + done * stride)) }
+  expect space.drag_to(at(0, 40)) == :below(1)
+}
+
+test "either mouth of a choice can wrap, and the blocks land as if its point hadn't moved" {
+  script: List<Block> = [move(1).holding(1, [pluses(4, 10, 16)]), step(2, 40)]
+  var space = dragging(choice(9, [], []), [(script, at(0, 0))])
+  expect preview_from_afar(edit space, at(-16, -28)) == :around(1, 1)
+  expect preview_from_afar(edit space, at(-3, -28)) == :around(2, 3)
+
+  space.drop()
+  expect space.stacks.map(stack => stack.at) == [at(0, 0)] and corner_of(space, 9).x == 0
+}
+
+test "a value can replace an expression that starts with a socket, or just its operand" {
+  script: List<Block> = [move(1).holding(1, [plus(3).holding(0, [number(2)])])]
+  var space = dragging(number(9), [(script, at(0, 0))], Options { style: Style { padding_x: 0 } })
+  expect preview_from_afar(edit space, at(59, 8)) == :inside(3, 0)
+  expect preview_from_afar(edit space, at(46, 8)) == :inside(1, 1)
+  expect space.drop().displaced == Displaced { block: 3, fate: :bumped(at(94, 4)) }
+}
+
+test "a step that fits exactly between two stacks can join either" {
+  var space = dragging(step(9, 40), [([step(1, 40)], at(0, 0)), ([step(2, 40)], at(0, 80))])
+  expect preview_from_afar(edit space, at(0, 40)) == :above(2)
+  expect preview_from_afar(edit space, at(13, 40)) == :below(1)
+
+  space.drop()
+  expect outlines(space) == ["2", "1 9"] and corner_of(space, 9) == at(0, 40)
+}
+
+test "the front stacks get their points first, until there's no room within the reach" {
+  var space = dragging(step(9, 40), List.filled_by(4, i => ([step(i + 1, 40)], at(0, 0))))
+  (x, id) = each((0, 4), (13, 3), (26, 2), (39, 2))
+  expect preview_from_afar(edit space, at(x, 40)) == :below(id)
+}
+
+test "a block that has moved away can line up with another connection where it began" {
+  var space = workspace_of([[step(1), step(9)]])
+  space.add([step(2)], at(0, 80))
+  grab(edit space, 9)
+  expect space.drag_to(at(0, 40)) == :below(1)
+  expect space.drag_to(at(20, 40)) == :below(1)
+  expect space.drag_to(at(1, 40)) == :below(1)
+  expect space.drag_to(at(0, 40)) == :above(2)
+}
