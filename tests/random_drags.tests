@@ -5,8 +5,8 @@ import snap_blocks {
   Block, BlockId, Connection, Dropped, Extent, Options, Part, Point, Scene, Style, Workspace,
 }
 import ./kit {
-  at, corner_of, forever, if_else, label, make, move, number, plus, repeat, say, socket, start,
-  step, stop, truth,
+  at, corner_of, forever, grab, if_else, label, make, move, number, plus, repeat, say, socket,
+  start, step, stop, truth,
 }
 import ./model { Model, model_of }
 import ./placement { check_bump, check_stacks, check_taken_out }
@@ -76,6 +76,17 @@ fn scattered_scripts(edit rng: random.Rng, options: Options) -> Workspace {
   var space = Workspace(options), ids = 0
   for _ in 0..4 {
     space.add(random_stack(none, 3, edit ids, edit rng), at(rng.below(400), rng.below(400)))
+  }
+
+  space
+}
+
+// Lays scripts over one another on a grid, so that many connections line up at or near one spot.
+fn piled_scripts(edit rng: random.Rng, options: Options) -> Workspace {
+  var space = Workspace(options), ids = 0
+  for _ in 0..5 {
+    corner = at(4 * rng.below(3), 40 * rng.below(3))
+    space.add(random_stack(none, 1, edit ids, edit rng), corner)
   }
 
   space
@@ -383,6 +394,48 @@ test "a click on any block changes no connection, however the hand shakes" (
 
     space.drop()
     expect model_of(space.stacks) == before
+  }
+}
+
+// Says whether moving to `aim` previews this connection, after coming from each of those points.
+fn always_previews(
+  edit space: Workspace,
+  connection: Connection,
+  aim: Point,
+  from: [Point],
+) -> Bool {
+  for point in from {
+    space.drag_to(point)
+    if space.drag_to(aim) != connection { return false }
+  }
+
+  true
+}
+
+test "with reach to spare, each connection that fits has a point that previews it from any side" (
+  seed: u64,
+  switch_margin: u8,
+) {
+  var rng = random.new(seed)
+  margin = switch_margin % 8
+  var space = piled_scripts(edit rng, Options { reach: 2000, switch_margin: margin })
+  var model = model_of(space.stacks)
+  held = rng.choice(model.links.keys()) else panic("there are blocks")
+  var rest = copy space, lifted = Workspace(space.options)
+  lifted.add(rest.remove(held), at(0, 0))
+  _ = model.lift(held)
+
+  grab(edit space, held)
+  for connection, point in model.offers(held, rest.scene(), lifted.scene()) {
+    var is_reached = false
+    for x in point.x..=point.x + space.options.reach {
+      aim = at(x, point.y)
+      from = [at(-5000, 0), at(-9, 0), at(9, 0), at(0, -9), at(0, 9)].map(side => aim.plus(side))
+      is_reached = always_previews(edit space, connection, aim, from)
+      if is_reached { break }
+    }
+
+    expect is_reached
   }
 }
 
