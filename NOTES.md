@@ -1,5 +1,14 @@
 # Notes
 
+## Open questions
+Blocks that are lifted from a connection were to behave as before, but in two cases that would break
+a rule that must always hold. The rule wins in each. Are these the outcomes that you want?
+- With `reach` less than `switch_margin`, a click could take a block out of reach of its connection
+  (rule 16). It keeps the connection until it has left the margin.
+- Another connection's point may be where the block began, as when it sits exactly between two stacks
+  (rule 17). If I move away and come back to just that point, the other connection is previewed, even
+  if the preview hadn't changed on the way.
+
 ## Rules that must always hold
 1. A block never ends up inside or below itself.
 2. A value never sits in a socket of the wrong type, and blocks only join where their shapes fit.
@@ -10,7 +19,8 @@
 7. Canceling a drag leaves everything as it was, and so does a call that fails.
 8. A drag holds just the block that I chose, with everything inside and below it. Choosing a default
    chooses the block that owns its socket.
-9. I'm offered every connection that fits, and no other.
+9. I'm offered every connection that fits, and no other. One that found no room may be impossible to
+   preview.
 10. A drag leaves alone every stack that it doesn't lift from or join.
 11. Whatever I save can be loaded again.
 12. No drag ever takes a default out of its socket, loses it or changes it. When I uncover it, it has
@@ -20,6 +30,8 @@
     workspace, just once, with its labels and defaults.
 15. Taking out a block leaves every other stack just as it was.
 16. A click changes no connection, even if my hand moves by as much as the switch margin.
+17. Once I've dragged away from where I began, lining up exactly with a connection previews it,
+    whichever way I came. The only exception is where connections found no room.
 
 ## Other rules
 - How near "nearby" is, and how much closer "clearly closer" is, are options. Their standard values
@@ -30,11 +42,15 @@
   below that block's corner. A hat only wraps a whole stack, and a value never wraps.
 - The person chooses whether a C-shaped block that's dropped into a stack wraps the rest. Lining up
   its top inserts it, and lining up its mouth wraps.
-- Distances are measured as if there were no marker. Of two equally near connections, the one that's
-  drawn later wins. A connection that's hidden behind another stack is still offered.
+- Distances are measured as if there were no marker. Of two equally near connections, one that found
+  room wins, or else the one that's drawn later. A connection that's hidden behind another stack is
+  still offered.
+- Connections get their points in drawing order by the block that they're on. For one block, that's
+  above it, around it by each held mouth, its sockets and mouths, and then below it.
 - A drag starts by previewing the connection that the block had. Until the preview first changes,
   being near where the block was keeps that connection too. That matters for a tall value, whose
-  socket shrinks without it.
+  socket shrinks without it. But once the drag is more than a click, it gives way to lining up exactly
+  with another connection that found room.
 - A drag is a click until the blocks have been more than `switch_margin` from where they were. Till
   then the preview doesn't change, even if `reach` is less than that. So a whole stack previews
   nothing, and a drop sets it down loose where it's held. Afterward it snaps as usual, even back at

@@ -57,6 +57,15 @@ hold one value, mouths that hold a stack, and line breaks.
 | `stacks` | The block trees. They don't change until the drop, so they're always safe to save. |
 | `scene()` | The rectangles in drawing order, and the marker. A block's role is `:resting`, `:held` or `:marker`. |
 
+Two connections can line up at the same spot, so each is given a point of its own to aim at. They take
+turns: those that don't wrap before those that do, then the front stack first, then in drawing order.
+One that's within `switch_margin` of a point already given, inclusive, moves right by twice that margin
+plus one at a time, to the first point that isn't. That doesn't change where the blocks land.
+
+A point moves no farther than `reach`, so with the standard options, a spot has room for three
+connections. One that finds no room stays where it was, crowds no other, and loses any tie to one that
+found room. It may then be impossible to preview.
+
 A click changes no connection: a drag keeps the preview that it starts with until the blocks have been
 more than `switch_margin` from where they were. For a whole stack, that's no preview.
 
@@ -107,13 +116,12 @@ is only tested.
 - `start_drag` and `remove` take just the chosen block with all that's inside and below it, exactly
   as they were, with their defaults. A drag from a showing default takes its owner.
 - Starting, moving and canceling a drag leave the trees as they were.
-- A drag considers every connection that the held blocks fit, and no other. That doesn't mean that
-  each can be reached: if two line up at the same point, dragging there only ever picks one of them.
-  It can happen within one stack, when the held block has two empty mouths (see REVIEWS.md).
+- A drag considers every connection that the held blocks fit, and no other.
 - The preview doesn't change until the held blocks have been more than `switch_margin` from where
   they began. After that, it changes just when it goes out of `reach`, or another connection is
   closer by more than `switch_margin`. It then goes to the nearest in reach, if there is one. The
-  preview that a drag starts with is also kept while the block is near where it was.
+  preview that a drag starts with is also kept while the block is near where it was, unless it lines
+  up exactly with another connection that found room.
 - If the pointer stays within `switch_margin` of where it was pressed, a drop makes the same
   connection as it would with no move at all.
 - A drop loses no block, adds none, and changes no shape or label. During a drag and after it, each

@@ -8,7 +8,8 @@ import ./layout { Placed, lay_out, shows }
 import ./options { Options }
 import ./problem { Problem }
 import ./scene { Marker, Scene, drawn_on, lay_out_stacks }
-import ./snap { choose, is_kept, is_right_choice, is_within, keeps, square }
+import ./snap { choose, is_kept, is_right_choice, is_within, keeps, lines_up, square }
+import ./spread { spread }
 import ./stack { Stack, copies_on, is_lifted_from, lift, locate, owner_of, remains_of }
 import ./target { Target, find_targets, offers }
 
@@ -55,8 +56,10 @@ pub spec fn Drag.follows(self, before: Drag, pointer: Point, options: Options) -
   reach = options.reach
   margin = options.switch_margin
   is_click = before.click is some(start) and square(start, @corner) <= margin * margin
-  stays =
-    is_click or (before.origin is some(point) and is_kept(@targets, point, @corner, reach, margin))
+  stays = is_click
+    or (before.origin is some(point)
+      and is_kept(@targets, point, @corner, reach, margin)
+      and not lines_up(@targets, @corner))
   click = if is_click { before.click } else { none }
   origin = if @previewed == before.previewed { before.origin } else { none }
 
@@ -126,8 +129,10 @@ pub fn Drag.new(stacks: [Stack], id: BlockId, pointer: Point, options: Options) 
   var rest = copy stacks
   held = lift(edit rest, location)
 
+  var targets = find_targets(rest, held, options.style)
+  spread(edit targets, options.reach, options.switch_margin)
+
   // Letting go without moving changes no connection.
-  targets = find_targets(rest, held, options.style)
   previewed = targets.find_where(target => target.connection == home)
   origin = previewed.map(_ => corner)
 

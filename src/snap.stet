@@ -4,8 +4,8 @@ import ./geometry { Length, Point }
 import ./target { Target }
 
 // Returns the position in `targets` of the one to preview, now that the held blocks are at
-// `corner`. `current` is the one that was previewed until now. Of two that are equally near, the
-// later wins.
+// `corner`. `current` is the one that was previewed until now. Of two that are equally near, one
+// that has room wins, or else the later.
 pub fn choose(
   targets: [Target],
   corner: Point,
@@ -22,8 +22,9 @@ pub fn choose(
   if is_clearly_closer(nearest_squared, kept_squared, margin) { nearest } else { kept }
 }
 
-// Says whether a preview that's measured from `point` is kept: it's in reach, and no target is
-// clearly closer.
+// Says whether a preview that's measured from `point` is kept: it's in reach, no target is clearly
+// closer, and none lines up exactly. `point` isn't a target's own, so it may be right on top of
+// one.
 pub fn keeps(
   targets: [Target],
   point: Point,
@@ -31,11 +32,17 @@ pub fn keeps(
   reach: Length,
   margin: Length,
 ) -> Bool {
-  claim result == is_kept(targets, point, corner, reach, margin)
+  claim result == (is_kept(targets, point, corner, reach, margin) and not lines_up(targets, corner))
 
   squared = squared_distance_within(point, corner, reach) else return false
-  (_, nearest_squared) = find_nearest(targets, corner, reach) else return true
+  (nearest, nearest_squared) = find_nearest(targets, corner, reach) else return true
+  if nearest_squared == 0 and targets[nearest].has_room { return false }
+
   not is_clearly_closer(nearest_squared, squared, margin)
+}
+
+pub spec fn lines_up(targets: [Target], corner: Point) -> Bool {
+  any target in targets { target.has_room and square(target.point, corner) == 0 }
 }
 
 pub spec fn is_kept(
@@ -113,7 +120,11 @@ fn find_nearest(targets: [Target], corner: Point, reach: Length) -> (Size, Squar
   var nearest: (Size, Squared)? = none
   for i, target in targets {
     squared = squared_distance_within(target.point, corner, reach) else continue
-    if nearest is some((_, least)) and least < squared { continue }
+    if nearest is some((best, least)) {
+      loses_tie = targets[best].has_room and not target.has_room
+      if least < squared or (least == squared and loses_tie) { continue }
+    }
+
     nearest = (i, squared)
   }
 

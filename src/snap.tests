@@ -1,7 +1,7 @@
 import /tests/kit { at }
 
 fn targets_at(points: [Point]) -> List<Target> {
-  points.map(point => Target { connection: :below(0), point })
+  points.map(point => Target { connection: :below(0), stack: 0, point })
 }
 
 test "the nearest target in reach is chosen, and reach is a circle" {
@@ -11,6 +11,13 @@ test "the nearest target in reach is chosen, and reach is a circle" {
   expect choose(targets, at(-6, 8), none, 10, 4) == 0
   expect choose(targets, at(-7, 8), none, 10, 4) is none
   expect choose([], at(0, 0), none, 10, 4) is none
+}
+
+test "a target with no room loses a tie to one that has room, but wins if it's nearer" {
+  var targets = targets_at([at(0, 0), at(20, 0)])
+  targets[0].has_room = true
+  expect choose(targets, at(10, 0), none, 30, 4) == 0
+  expect choose(targets, at(11, 0), none, 30, 4) == 1
 }
 
 test "the current target is kept until another is closer by more than the margin" {

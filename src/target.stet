@@ -11,8 +11,14 @@ import ./stack { Stack }
 pub data Target {
   connection: Connection,
 
+  // The position of the connection's stack, from back to front.
+  stack: Size,
+
   // Where the held blocks' top left corner is when they line up with the connection exactly.
   point: Point,
+
+  // `spread` has given it that point, so no other target with room is within the switch margin.
+  has_room: Bool = false,
 
   // Where the joined stack's corner moves to, if the held blocks go on top of it or around it. That
   // keeps the blocks that were already there still.
@@ -80,7 +86,7 @@ pub fn find_targets(stacks: [Stack], held: [Block], style: Style) -> List<Target
 
   plug = Plug(held, style)
   var targets = List<Target>()
-  for stack in stacks {
+  for index, stack in stacks {
     spec earlier = targets
     for i, block in lay_out(stack.blocks, stack.at, style) {
       invariant every connection: Connection {
@@ -89,14 +95,20 @@ pub fn find_targets(stacks: [Stack], held: [Block], style: Style) -> List<Target
             or connection.is_open_among(drawn(stack.blocks, false)[..i], held))
       }
 
-      add_targets(edit targets, block, starts_stack: i == 0, plug: plug)
+      add_targets(edit targets, block, index, starts_stack: i == 0, plug: plug)
     }
   }
 
   targets
 }
 
-fn add_targets(edit targets: List<Target>, block: Placed, starts_stack: Bool, plug: Plug) {
+fn add_targets(
+  edit targets: List<Target>,
+  block: Placed,
+  stack: Size,
+  starts_stack: Bool,
+  plug: Plug,
+) {
   proved require every target in targets { target.is_valid() }
   claim every target in targets { target.is_valid() }
   claim every held: List<Block> {
@@ -114,7 +126,7 @@ fn add_targets(edit targets: List<Target>, block: Placed, starts_stack: Bool, pl
 
   if starts_stack and plug.last.joins_below() and block.shape.form.joins_above() {
     point = Point { x, y: y - plug.bounds.height }
-    targets.push(Target { connection: :above(block.id), point, new_corner: point })
+    targets.push(Target { connection: :above(block.id), stack, point, new_corner: point })
   }
 
   // A hat can wrap a whole stack, but can't take the place of a block that hangs from another.
@@ -133,6 +145,7 @@ fn add_targets(edit targets: List<Target>, block: Placed, starts_stack: Bool, pl
       corner = Point { x: x - rect.x, y: y - rect.y }
       targets.push(Target {
         connection: :around(block.id, mouth),
+        stack,
         point: Point { ..corner, y: corner.y + rect.height / 2 },
         new_corner: if starts_stack { corner } else { none },
       })
@@ -157,6 +170,7 @@ fn add_targets(edit targets: List<Target>, block: Placed, starts_stack: Bool, pl
     rise = if part is :socket(_) { plug.bounds.height / 2 - rect.height / 2 } else { 0 }
     targets.push(Target {
       connection: :inside(block.id, i),
+      stack,
       point: Point { x: rect.x, y: rect.y - rise },
     })
   }
@@ -164,6 +178,7 @@ fn add_targets(edit targets: List<Target>, block: Placed, starts_stack: Bool, pl
   if block.shape.form.joins_below() and plug.first.joins_above() {
     targets.push(Target {
       connection: :below(block.id),
+      stack,
       point: Point { x, y: block.bounds.bottom() },
     })
   }

@@ -1,7 +1,7 @@
 // Drags and takes out blocks on very large workspaces, checks where they land, and prints how long
 // each call took.
 
-import snap_blocks { Block, BlockId, Connection, Extent, Part, Point, Shape, Workspace }
+import snap_blocks { Block, BlockId, Connection, Extent, Options, Part, Point, Shape, Workspace }
 
 const size = 100_000
 const depth = 2_000
@@ -25,6 +25,16 @@ fn many_stacks() -> Workspace {
   var space = Workspace()
   for id in 0..size {
     space.add([command(id)], Point { x: id % 300 * 100, y: id / 300 * 100 })
+  }
+
+  space
+}
+
+// Every stack is within a square this wide, and block 0 is in front, at the origin.
+fn pile(width: Int, options: Options = Options {}) -> Workspace {
+  var space = Workspace(options)
+  for id in reverse 0..size {
+    space.add([command(id)], Point { x: id % width, y: id / width % width })
   }
 
   space
@@ -143,6 +153,9 @@ fn take_out_a_list(name: Str, take space: Workspace) {
 fn main() {
   drop_a_cap("one stack of {size}", one_long_stack())
   drop_a_cap("{size} stacks", many_stacks())
+  drop_a_cap("{size} at one point", pile(1))
+  drop_a_cap("{size} in a heap", pile(300))
+  drop_a_cap("{size} at one point, with the longest reach", pile(1, Options { reach: 1_000_000 }))
   drop_a_cap("nested {depth} deep", deep_nest())
   drop_a_cap("{size} with defaults", filled_in())
   edit_a_default("{size} with defaults", filled_in())

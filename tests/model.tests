@@ -1,7 +1,7 @@
 // A slow, plain version of the rules, in which each block has a link to the one that it hangs from.
 // It uses the package's types and rectangles, but none of its decisions.
 
-import snap_blocks { Block, BlockId, Connection, Point, Scene, Shape, Stack }
+import snap_blocks { Block, BlockId, Connection, Options, Point, Scene, Shape, Stack }
 
 pub type Link = loose | under(BlockId) | in_part(BlockId, Int)
 
@@ -92,8 +92,9 @@ pub fn Model.lift(edit self, held: BlockId) -> Connection? {
   }
 }
 
-// Returns each connection that the held block fits, and where its corner is when it lines up.
-// `resting` is a scene of the other blocks, and `lifted` one of the held blocks at the origin.
+// Returns each connection that the held block fits, in drawing order, and where its corner would
+// line up if there were no others. `resting` is a scene of the other blocks, and `lifted` one of
+// the held blocks at the origin.
 pub fn Model.offers(self, held: BlockId, resting: Scene, lifted: Scene) -> Map<Connection, Point> {
   first = lifted.blocks[0]
   last = lifted.block(@last_below(held)) else panic("it's held")
@@ -103,10 +104,6 @@ pub fn Model.offers(self, held: BlockId, resting: Scene, lifted: Scene) -> Map<C
     if @defaults.has(block.id) { continue }
     if @hangs_from(block.id, held) { panic("block {block.id} should have been lifted") }
     Point { x, y } = block.bounds.corner()
-
-    if @fits(held, :under(block.id)) {
-      offers[:below(block.id)] = Point { x, y: block.bounds.bottom() }
-    }
 
     if @links[block.id] is :loose and @fits(block.id, :under(last.id)) {
       offers[:above(block.id)] = Point { x, y: y - last.bounds.bottom() }
@@ -129,10 +126,47 @@ pub fn Model.offers(self, held: BlockId, resting: Scene, lifted: Scene) -> Map<C
         offers[:around(block.id, part)] = Point { x: x - rect.x, y: y - rect.y + rect.height / 2 }
       }
     }
+
+    if @fits(held, :under(block.id)) {
+      offers[:below(block.id)] = Point { x, y: block.bounds.bottom() }
+    }
   }
 
   offers
 }
+
+// Returns the point that each of the offers is given, leaving out those that find no room.
+pub fn Model.give_points(
+  self,
+  offers: Map<Connection, Point>,
+  resting: [Stack],
+  options: Options,
+) -> Map<Connection, Point> {
+  var turns = List<Connection>()
+  for wraps in [false, true] {
+    for stack in reverse resting {
+      turns.append(offers.keys().filter(offer => {
+        (offer is :around(_, _)) == wraps and @hangs_from(offer.block(), stack.blocks[0].id)
+      }))
+    }
+  }
+
+  margin = options.switch_margin
+  var given = Map<Connection, Point>()
+  for offer in turns {
+    for shift in 0..=options.reach by 2 * margin + 1 {
+      point = offers[offer].plus(Point { x: shift, y: 0 })
+      if given.all((_, other) => distance(point, other) > F64(margin)) {
+        given[offer] = point
+        break
+      }
+    }
+  }
+
+  given
+}
+
+pub fn distance(a: Point, b: Point) -> F64 { F64((a.x - b.x).pow(2) + (a.y - b.y).pow(2)).sqrt() }
 
 // Joins the held block, and returns the one that it displaces.
 pub fn Model.join(edit self, held: BlockId, connection: Connection) -> BlockId? {

@@ -8,7 +8,7 @@ import ./kit {
   at, corner_of, forever, grab, if_else, label, make, move, number, plus, repeat, say, socket,
   start, step, stop, truth,
 }
-import ./model { Model, model_of }
+import ./model { Model, distance, model_of }
 import ./placement { check_bump, check_stacks, check_taken_out }
 
 const block_count = 20
@@ -92,8 +92,6 @@ fn piled_scripts(edit rng: random.Rng, options: Options) -> Workspace {
   space
 }
 
-fn distance(a: Point, b: Point) -> F64 { F64((a.x - b.x).pow(2) + (a.y - b.y).pow(2)).sqrt() }
-
 // Says whether a preview that's this far away is in reach, with nothing clearly closer.
 fn is_kept(away: F64, distances: Map<Connection, F64>, options: Options) -> Bool {
   away <= F64(options.reach)
@@ -102,6 +100,7 @@ fn is_kept(away: F64, distances: Map<Connection, F64>, options: Options) -> Bool
 
 fn check_preview(
   distances: Map<Connection, F64>,
+  given: Map<Connection, Point>,
   before: Connection?,
   after: Connection?,
   options: Options,
@@ -112,7 +111,8 @@ fn check_preview(
   } else if before is some(kept) and is_kept(distances[kept], distances, options) {
     expect after == kept
   } else {
-    expect after is some(chosen) and distances.get(chosen) == nearest
+    tied = distances.keys().filter(offer => distances[offer] == nearest)
+    expect after == (tied.last_where(offer => given.has(offer)) else tied[tied.size - 1])
   }
 }
 
@@ -129,22 +129,34 @@ fn drag_at_random(edit space: Workspace, edit rng: random.Rng) -> Dropped {
   var previewed = model.lift(held)
   var origin = previewed.map(_ => corner), has_left = false
   began = corner
-  offers = model.offers(held, rest.scene(), lifted.scene())
+  var offers = model.offers(held, rest.scene(), lifted.scene())
+  given = model.give_points(offers, rest.stacks, space.options)
+  for offer, point in given { offers[offer] = point }
 
   space.start_drag(pressed, corner)
   for _ in 0..rng.below(6) {
-    aim = if rng.chance(0.5) { rng.choice(offers.values()) else corner } else { corner }
-    corner = aim.plus(at(rng.between(-20, 20), rng.between(-20, 20)))
+    aim = if rng.chance(0.5) {
+      rng.choice(offers.values()) else corner
+    } else if rng.chance(0.3) {
+      began
+    } else {
+      corner
+    }
+
+    miss = at(rng.between(-20, 20), rng.between(-20, 20))
+    corner = if rng.chance(0.2) { aim } else { aim.plus(miss) }
 
     next = space.drag_to(corner)
     distances = Map.of(offers.keys(), offer => (offer, distance(offers[offer], corner)))
     if distance(began, corner) > F64(space.options.switch_margin) { has_left = true }
     if not has_left {
       expect next == previewed
-    } else if origin is some(point) and is_kept(distance(point, corner), distances, space.options) {
+    } else if origin is some(point)
+        and is_kept(distance(point, corner), distances, space.options)
+        and not given.values().has(corner) {
       expect next == previewed
     } else {
-      check_preview(distances, previewed, next, space.options)
+      check_preview(distances, given, previewed, next, space.options)
     }
 
     if next != previewed { origin = none }
@@ -288,6 +300,16 @@ test "random drags agree with the model in any style" (seed: u64, style: Style) 
   var rng = random.new(seed)
   var space = scattered_blocks(edit rng, Options { style })
   for _ in 0..25 { _ = drag_at_random(edit space, edit rng) }
+}
+
+test "random drags among piled scripts agree with the model" (
+  seed: u64,
+  reach: u8,
+  switch_margin: u8,
+) {
+  var rng = random.new(seed)
+  var space = piled_scripts(edit rng, Options { reach, switch_margin: switch_margin % 24 })
+  for _ in 0..10 { _ = drag_at_random(edit space, edit rng) }
 }
 
 test "random drags and changes of default agree with the model" (seed: u64, style: Style) {
