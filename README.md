@@ -117,6 +117,11 @@ is only tested.
   as they were, with their defaults. A drag from a showing default takes its owner.
 - Starting, moving and canceling a drag leave the trees as they were.
 - A drag considers every connection that the held blocks fit, and no other.
+- The connections that found room have points more than `switch_margin` apart. Each has moved right by
+  whole steps, no farther than `reach`, and only past points that are within the margin of another's.
+  One finds no room only if that's true of every step, and then it stays where it was.
+- Once a drag is more than a click, lining up exactly with a connection that found room previews it,
+  unless the one that was previewed until then found none.
 - The preview doesn't change until the held blocks have been more than `switch_margin` from where
   they began. After that, it changes just when it goes out of `reach`, or another connection is
   closer by more than `switch_margin`. It then goes to the nearest in reach, if there is one. The
@@ -166,7 +171,8 @@ A call that fails leaves the workspace as it was. These calls refuse just what's
 - The rectangles, that a default fills its socket, and that scenes and drags use your style.
 - Which block or default is found at a point.
 - Where the held blocks are as a drag starts, which connection is previewed then, and where each
-  connection lines up.
+  connection lines up before it's given a point.
+- The order in which connections get their points, and that the later of two equally near ones wins.
 - That a drop does just what the marker showed, that the held blocks land at the previewed connection,
   and where displaced blocks are reattached.
 - That a stack stays still when blocks go above or around it.

@@ -9,7 +9,7 @@ import ./options { Options }
 import ./problem { Problem }
 import ./scene { Marker, Scene, drawn_on, lay_out_stacks }
 import ./snap { choose, is_kept, is_right_choice, is_within, keeps, lines_up, square }
-import ./spread { spread }
+import ./spread { are_apart, spread }
 import ./stack { Stack, copies_on, is_lifted_from, lift, locate, owner_of, remains_of }
 import ./target { Target, find_targets, offers }
 
@@ -73,6 +73,19 @@ pub spec fn Drag.follows(self, before: Drag, pointer: Point, options: Options) -
     }
 }
 
+pub spec fn Drag.is_spread_by(self, margin: Int) -> Bool { are_apart(@targets, margin) }
+
+// Says whether a target that lines up exactly is previewed, whatever was previewed `before`. That
+// leaves out a click, and targets that found no room.
+pub spec fn Drag.previews_what_lines_up(self, before: Drag) -> Bool {
+  if @click is not none { return true }
+  if before.previewed is some(was) and not before.targets[was].has_room { return true }
+
+  every i, target in @targets {
+    if target.has_room and target.point == @corner { @previewed == i }
+  }
+}
+
 // Says whether this drag is the same as `before`, apart from where the blocks are held.
 pub spec fn Drag.has_only_moved(self, before: Drag) -> Bool {
   identical(self, Drag { ..before, corner: @corner })
@@ -112,6 +125,7 @@ pub fn Drag.new(stacks: [Stack], id: BlockId, pointer: Point, options: Options) 
       and remains_of(result.rest, stacks, block)
   }
 
+  claim if succeeds { result.is_spread_by(options.switch_margin) }
   claim if succeeds {
     every pattern: Pattern { result.copies(pattern) == copies_on(stacks, pattern) }
   }
@@ -142,6 +156,7 @@ pub fn Drag.new(stacks: [Stack], id: BlockId, pointer: Point, options: Options) 
 
 pub fn Drag.move_to(edit self, pointer: Point, options: Options) {
   claim @follows(old self, pointer, options)
+  claim if @is_spread_by(options.switch_margin) { @previews_what_lines_up(old self) }
 
   @corner = pointer.plus(@grip)
   reach = options.reach

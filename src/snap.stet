@@ -77,12 +77,22 @@ pub spec fn is_right_choice(
   }
 
   // A new one is the nearest of all, and the old one was out of reach or clearly farther.
-  is_nearest = every other in targets { squared <= square(other.point, corner) }
-  was = current else return is_nearest
+  was = current else return is_nearest(targets, i, corner)
   if was >= targets.size { return false }
 
   old_squared = square(targets[was].point, corner)
-  is_nearest and (old_squared > reach * reach or leads_by(margin, squared, old_squared))
+  is_nearest(targets, i, corner)
+    and (old_squared > reach * reach or leads_by(margin, squared, old_squared))
+}
+
+// No other target is nearer than this one, and none that has room loses a tie to one that hasn't.
+spec fn is_nearest(targets: [Target], i: Size, corner: Point) -> Bool {
+  chosen = targets.get(i) else return false
+  least = square(chosen.point, corner)
+  every other in targets {
+    least <= square(other.point, corner)
+      and if other.has_room and not chosen.has_room { least < square(other.point, corner) }
+  }
 }
 
 pub spec fn square(a: Point, b: Point) -> Int {
@@ -112,7 +122,7 @@ fn find_nearest(targets: [Target], corner: Point, reach: Length) -> (Size, Squar
     i < targets.size
       and least == square(targets[i].point, corner)
       and least <= reach * reach
-      and every target in targets { least <= square(target.point, corner) }
+      and is_nearest(targets, i, corner)
   } else {
     every target in targets { square(target.point, corner) > reach * reach }
   }

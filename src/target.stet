@@ -77,7 +77,7 @@ pub spec fn offers(targets: [Target], connection: Connection) -> Bool {
 pub fn find_targets(stacks: [Stack], held: [Block], style: Style) -> List<Target> {
   require not held.is_empty()
   proved require is_chain(held)
-  claim every target in result { target.is_valid() }
+  claim every target in result { target.is_valid() and not target.has_room }
 
   // Every connection that fits is offered, and no other.
   claim every connection: Connection {
@@ -109,8 +109,8 @@ fn add_targets(
   starts_stack: Bool,
   plug: Plug,
 ) {
-  proved require every target in targets { target.is_valid() }
-  claim every target in targets { target.is_valid() }
+  proved require every target in targets { target.is_valid() and not target.has_room }
+  claim every target in targets { target.is_valid() and not target.has_room }
   claim every held: List<Block> {
     if plug.describes(held) and is_chain(held) {
       every connection: Connection {

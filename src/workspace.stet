@@ -37,6 +37,8 @@ pub type Workspace {
   claim if @drag is some(drag) {
     every pattern: Pattern { drag.copies(pattern) == copies_on(@stacks, pattern) }
   }
+  // The pointer can tell apart the connections that found room.
+  claim if @drag is some(drag) { drag.is_spread_by(@options.switch_margin) }
   // A call that fails changes nothing.
   claim every pub method {
     if fails { identical(self, old self) }
@@ -242,6 +244,7 @@ pub fn Workspace.drag_to(edit self, pointer: Point) -> ignorable Connection? fai
     @drag is some(now)
       and old @drag is some(before)
       and now.follows(before, pointer, @options)
+      and now.previews_what_lines_up(before)
       and result == now.connection()
   }
 
