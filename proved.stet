@@ -12,6 +12,7 @@ pub fn loads_again(saved: Workspace) -> Bool {
 
   var loaded = Workspace(saved.options)
   for done, stack in saved.stacks {
+    // The stacks so far have come back in the same order.
     invariant not loaded.is_dragging() and loaded.stacks == saved.stacks[..done]
 
     loaded.add(stack.blocks, stack.at)

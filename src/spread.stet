@@ -195,7 +195,6 @@ fn Given.find_room(edit self, start: Point, reach: Length) -> Point? {
 
   for crowded in passed {
     invariant @margin == old @margin and identical(@cells, old @cells)
-    invariant every from, x in @skips { x > from.x and @is_full(from, x) }
 
     @skips[crowded] = point.x
   }

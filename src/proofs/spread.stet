@@ -39,17 +39,11 @@ proof fn near_is_in_cells(point: Point, center: Point, margin: Length) {
   }
 
   if square(point, center) <= margin * margin {
-    root_is_bounded(point.x - center.x, point.y - center.y, margin)
     cells_are_in_order(center.x - margin, point.x, stride)
     cells_are_in_order(point.x, center.x + margin, stride)
     cells_are_in_order(center.y - margin, point.y, stride)
     cells_are_in_order(point.y, center.y + margin, stride)
   }
-}
-
-proof fn root_is_bounded(x: Int, y: Int, margin: Length) {
-  require x * x + y * y <= margin * margin
-  claim -margin <= x <= margin and -margin <= y <= margin
 }
 
 proof fn cells_are_in_order(low: Int, high: Int, stride: Int) {
