@@ -23,7 +23,13 @@ pub type Fate =
   | bumped(Point)           // It starts a new stack, whose top left corner is here.
 
 // The block that was in the way. Everything inside and below it shares its fate.
-pub data Displaced { block: BlockId, fate: Fate }
+pub data Displaced {
+  block: BlockId,
+  fate: Fate,
+
+  // It was bumped, and no slide within `bump_range` was clear, so it may lie on other blocks.
+  is_crowded: Bool = false,
+}
 
 // Says whether only the stack with the connection has changed, and at most one has been added. The
 // others keep their blocks, places and order, and that one keeps its corner unless it can gain a

@@ -14,7 +14,13 @@ import ./stack { Location, Stack, copies_on }
 pub data TakenOut { block: Block, bumped: List<Bumped> }
 
 // A leftover, with everything inside and below it. It starts a new stack, whose corner is `at`.
-pub data Bumped { block: BlockId, at: Point }
+pub data Bumped {
+  block: BlockId,
+  at: Point,
+
+  // No slide within `bump_range` was clear, so it may lie on other blocks.
+  is_crowded: Bool = false,
+}
 
 // Says whether `block` is `before` with just its defaults and, unless it's a value, the values in
 // its sockets.

@@ -1,13 +1,13 @@
 // A drag that stays within the switch margin of where it began is only a click.
 
-import snap_blocks { Dropped, Options, Workspace }
+import snap_blocks { Bumped, Dropped, Options, Workspace }
 import ./kit { at, choice, grab, outlines, step, workspace_of }
 
 // Returns a workspace on which an "else" branch, 3, has been bumped to just below a script, and
 // then lifted.
 fn holding_a_leftover() -> Workspace {
   var space = workspace_of([[choice(1, [step(2, 40)], [step(3, 40)]), step(4, 40), step(5, 40)]])
-  expect space.take_out(1).bumped.map(each => (each.block, each.at)) == [(3, at(16, 136))]
+  expect space.take_out(1).bumped == [Bumped { block: 3, at: at(16, 136), is_crowded: false }]
 
   grab(edit space, 3)
   space

@@ -1,10 +1,10 @@
 // The blocks that the tests play with.
 
 import snap_blocks {
-  Block, BlockId, Displaced, Extent, Form, Options, Part, Point, Rect, Shape, Workspace,
+  Block, BlockId, Displaced, Extent, Form, Length, Options, Part, Point, Rect, Shape, Workspace,
 }
 
-pub fn label(width: u8, height: u8 = 16) -> Part {
+pub fn label(width: Length, height: u8 = 16) -> Part {
   :label("{width} wide", Extent { width, height })
 }
 
@@ -16,7 +16,7 @@ pub fn make(id: BlockId, take form: Form, take parts: List<Part>) -> Block {
 
 pub fn start(id: BlockId) -> Block { make(id, :hat, [label(80)]) }
 
-pub fn step(id: BlockId, width: u8 = 60) -> Block { make(id, :command, [label(width)]) }
+pub fn step(id: BlockId, width: Length = 60) -> Block { make(id, :command, [label(width)]) }
 
 pub fn stop(id: BlockId) -> Block { make(id, :cap, [label(40)]) }
 

@@ -74,7 +74,8 @@ test "a value can replace an expression that starts with a socket, or just its o
   var space = dragging(number(9), [(script, at(0, 0))], Options { style: Style { padding_x: 0 } })
   expect preview_from_afar(edit space, at(59, 8)) == :inside(3, 0)
   expect preview_from_afar(edit space, at(46, 8)) == :inside(1, 1)
-  expect space.drop().displaced == Displaced { block: 3, fate: :bumped(at(94, 4)) }
+  expect space.drop().displaced
+    == Displaced { block: 3, fate: :bumped(at(94, 4)), is_crowded: false }
 }
 
 test "a step that fits exactly between two stacks can join either" {

@@ -1,0 +1,33 @@
+// A bump says whether it was crowded, which is when no slide within the bump range was clear.
+
+import snap_blocks { Block, Bumped, Displaced, Length, Options }
+import ./kit { at, choice, grab, move, number, step, workspace_of }
+
+fn steps(count: Size, width: Length) -> List<Block> {
+  List.filled_by(count, i => step(10 + i, width))
+}
+
+test "the marker and the drop say whether a bump is crowded" {
+  (width, corner, is_crowded) = each((494, at(70, 24), true), (40, at(114, 8), false))
+  var space = workspace_of([[move(1).holding(1, [number(2)])] + steps(10, width), [number(9)]])
+  grab(edit space, 9)
+  space.drag_to(at(54, 8))
+
+  expected = Displaced { block: 2, fate: :bumped(corner), is_crowded }
+  expect space.scene().marker?.displaced == expected
+  expect space.drop().displaced == expected
+}
+
+test "taking out says whether a leftover is crowded" {
+  (width, corner, is_crowded) = each((494, at(32, 136), true), (40, at(72, 120), false))
+  var space = workspace_of([[choice(1, [step(2, 40)], [step(3, 40)])] + steps(12, width)])
+  expect space.take_out(1).bumped == [Bumped { block: 3, at: corner, is_crowded }]
+}
+
+test "a bump is crowded only if the range is too short for the nearest clear place" {
+  (bump_range, corner, is_crowded) = each((48, at(54, 56), false), (47, at(70, 24), true))
+  var space = workspace_of([[move(1).holding(1, [number(2)])], [number(9)]], Options { bump_range })
+  grab(edit space, 9)
+  space.drag_to(at(54, 8))
+  expect space.drop().displaced == Displaced { block: 2, fate: :bumped(corner), is_crowded }
+}
