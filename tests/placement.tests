@@ -2,7 +2,7 @@
 // without the held blocks, and `after` is the workspace once they've been dropped.
 
 import snap_blocks { Block, BlockId, Bumped, Dropped, Rect, Workspace }
-import ./kit { at, corner_of }
+import ./kit { at, corner_of, rect }
 
 fn contains(blocks: [Block], id: BlockId) -> Bool {
   blocks.any(block => block.id == id or block.contents.any(inside => contains(inside, id)))
@@ -26,8 +26,10 @@ pub fn check_stacks(rest: Workspace, after: Workspace, held: BlockId, dropped: D
   expect contains(after.stacks[untouched.size].blocks, held)
 }
 
-// Finds where the bumped stack belongs by trying every distance in turn.
-pub fn check_bump(rest: Workspace, after: Workspace, bumped: BlockId) {
+// Finds where the bumped stack belongs, and whether it's crowded, by trying every distance in turn.
+pub fn check_bump(rest: Workspace, after: Workspace, bumped: BlockId, is_crowded: Bool) {
+  expect is_crowded or is_front_stack_clear(after)
+
   origin = corner_of(rest, bumped)
   var others = copy after, alone = Workspace(after.options)
   alone.add(others.remove(bumped), at(0, 0))
@@ -53,6 +55,21 @@ pub fn check_bump(rest: Workspace, after: Workspace, bumped: BlockId) {
     List.filled_by(2 * (range + 1), i => if i % 2 == 0 { at(i / 2, 0) } else { at(0, i / 2) })
   clear = slides.first_where(slide => not strips.any(strip => strip.overlaps(room.moved_by(slide))))
   expect corner_of(after, bumped).minus(origin) == (clear else at(min(gap, range), min(gap, range)))
+  expect is_crowded == (clear is none)
+}
+
+// Says whether each block of the front stack is drawn at least the gap away from every other block.
+fn is_front_stack_clear(space: Workspace) -> Bool {
+  gap = space.options.bump_gap
+  blocks = space.scene().blocks
+  front = space.stacks[space.stacks.size - 1].blocks[0].id
+  first = blocks.find_where(block => block.id == front) else panic("every stack is drawn")
+
+  behind = blocks[..first].flat_map(block => block.body)
+  blocks[first..].flat_map(block => block.body).all(strip => {
+    padded = rect(strip.x - gap, strip.y - gap, strip.width + 2 * gap, strip.height + 2 * gap)
+    not behind.any(other => other.overlaps(padded))
+  })
 }
 
 // Checks the stacks once a block has been taken out. The leftovers are in front, and each was
@@ -63,7 +80,7 @@ pub fn check_taken_out(before: Workspace, after: Workspace, id: BlockId, bumped:
     expect closed.stacks.last() is some(front)
       and front.blocks[0].id == leftover.block
       and front.at == leftover.at
-    check_bump(before, closed, leftover.block)
+    check_bump(before, closed, leftover.block, leftover.is_crowded)
     _ = closed.remove(leftover.block)
   }
 

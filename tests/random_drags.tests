@@ -176,12 +176,12 @@ fn drag_at_random(edit space: Workspace, edit rng: random.Rng) -> Dropped {
 
   if dropped.displaced is some(other) {
     match other.fate {
-      :reattached(home) => expect model.lift(other.block) == home
+      :reattached(home) => expect model.lift(other.block) == home and not other.is_crowded
       :bumped(point) => {
         expect corner_of(space, other.block) == point
         slide = point.minus(corner_of(rest, other.block))
         expect 0 <= slide.x <= space.options.bump_range and 0 <= slide.y <= space.options.bump_range
-        check_bump(rest, space, other.block)
+        check_bump(rest, space, other.block, other.is_crowded)
       }
     }
   }
