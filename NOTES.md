@@ -32,6 +32,7 @@ a rule that must always hold. The rule wins in each. Are these the outcomes that
 16. A click changes no connection, even if my hand moves by as much as the switch margin.
 17. Once I've dragged away from where I began, lining up exactly with a connection previews it,
     whichever way I came. The only exception is where connections found no room.
+18. A bumped stack that isn't reported as crowded was set down the bump gap clear of every other block.
 
 ## Other rules
 - How near "nearby" is, and how much closer "clearly closer" is, are options. Their standard values
@@ -62,7 +63,7 @@ a rule that must always hold. The rule wins in each. Are these the outcomes that
   default there whose socket takes it. Failing both, it's bumped.
 - A bumped stack slides right or down, whichever is shorter, until it's `bump_gap` clear of every
   block. If that's farther than `bump_range`, it only moves by the gap, since staying near wins
-  over staying clear.
+  over staying clear. It's then crowded, even if it happens to land clear.
 - A drop that would put a stack's corner beyond ±1 billion is refused, and the drag goes on.
 - Nesting has no limit.
 - A stack stays still when blocks go on top of it or around it.
@@ -101,7 +102,8 @@ a rule that must always hold. The rule wins in each. Are these the outcomes that
   value's mouth. They're bumped once the gap has closed, each with everything inside and below it,
   starting from where it was before the call.
 - Leftovers are bumped in reading order, so any that were below the block come last. Each keeps clear
-  of those that were bumped before it, and goes in front of them.
+  of those that were bumped before it, and goes in front of them. A crowded one may cover an earlier
+  leftover, whose own report doesn't change.
 - The stack keeps its corner and its place in the order, or is gone if nothing is left of it. Nothing
   snaps.
 - The ids of the block, and of the defaults and values that go with it, become free.

@@ -52,7 +52,7 @@ hold one value, mouths that hold a stack, and line breaks.
 | `set_default(id, part, default)` | Sets or replaces a socket's default, or clears it with `none`. Returns the old one. |
 | `start_drag(id, pointer)` | Lifts a block with all inside and below it. A showing default lifts its owner. |
 | `drag_to(pointer)` | Returns the previewed connection: `:below`, `:above`, `:inside`, `:around` or none. |
-| `drop()` | Returns the connection that was made, and the fate of the displaced block. |
+| `drop()` | Returns the connection that was made, the fate of the displaced block, and whether a bump was crowded. |
 | `cancel_drag()` | Puts the blocks back. To throw them away, follow it with `remove`. |
 | `stacks` | The block trees. They don't change until the drop, so they're always safe to save. |
 | `scene()` | The rectangles in drawing order, and the marker. A block's role is `:resting`, `:held` or `:marker`. |
@@ -77,8 +77,14 @@ hidden, and `contents` has only ordinary blocks, so save both. NOTES.md has its 
 `take_out` is for a step in the middle of a script, the loop around some steps, or the "+ 1" around a
 variable. A command goes with the values in its sockets, and leaves its place to its first filled
 mouth. A value leaves its place to its first operand. What's left over or doesn't fit, such as an
-"else" branch, is bumped. The result has the `block`, and in `bumped` each leftover's `block` id and
-the corner that it's now `at`. NOTES.md has the exact rules.
+"else" branch, is bumped. The result has the `block`, and in `bumped` each leftover's `block` id, the
+corner that it's now `at`, and `is_crowded`. NOTES.md has the exact rules.
+
+A bumped stack slides right or down until it's `bump_gap` clear of every other block. The bump is
+*crowded* if no slide within `bump_range` is clear. The stack is then only nudged, and may lie on a
+script and pass for part of it, so warn the person. A larger `bump_range` makes that rarer. Look at
+`is_crowded` in the `displaced` of a drop or a marker, and in each leftover of `take_out`. A stack that
+grows may also cover another, which is neither moved nor reported.
 
 A call that's refused fails with a `Problem`. A Workspace is a plain value, so for undo, keep a copy.
 
@@ -150,8 +156,8 @@ is only tested.
 - A bumped stack is where the call says, at most `bump_range` to the right of and below where it was.
   For a drop, that's where it was once the held blocks had been lifted.
 - The search for a place finds the shortest slide, right or down, that takes the rectangle around the
-  stack `bump_gap` clear of every other block. If there's none within `bump_range`, the stack may land
-  on other blocks.
+  stack `bump_gap` clear of every other block. It reports a crowded bump just when there's none within
+  `bump_range`.
 
 ### Refusals
 A call that fails leaves the workspace as it was. These calls refuse just what's listed.
@@ -179,7 +185,8 @@ A call that fails leaves the workspace as it was. These calls refuse just what's
 - That the other blocks stay in order, in a stack that's changed by a drop, `remove`, `take_out` or
   `set_default`. Also that `set_default` moves no stack.
 - Which blocks get the place of one that's taken out, and which are bumped, in what order.
-- That a drop or `take_out` gives the search for a place your gap and every stack, and uses its answer.
+- That a drop or `take_out` gives the search for a place your gap and every stack, uses its answer,
+  and passes on whether it was crowded.
 - That `set_label` changes the label that you name, and no other, whether it's a block's or a
   default's.
 - When `set_label` and `holding` succeed. You need `holding` to rebuild blocks from a saved file.

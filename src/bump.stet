@@ -2,23 +2,40 @@
 
 import ./geometry { Length, Point, Rect }
 
+// How far a stack is moved. It's crowded if no slide was clear.
+pub data Slide { offset: Point, is_crowded: Bool }
+
 // Slides `bounds` to the right or downward, whichever is shorter, until it's `gap` clear of every
 // obstacle, and returns how far it went. It never goes left or up, where an editor may have no
 // canvas. If there's no room within `range`, it's only nudged, since a block that's sent far is as
 // good as lost.
-pub fn set_aside(bounds: Rect, obstacles: [Rect], gap: Length, range: Length) -> Point {
-  claim 0 <= result.x <= range and 0 <= result.y <= range
-  claim is_best_slide(result.x, result.y, bounds, obstacles, gap, range)
+pub fn set_aside(bounds: Rect, obstacles: [Rect], gap: Length, range: Length) -> Slide {
+  claim 0 <= result.offset.x <= range and 0 <= result.offset.y <= range
+  claim is_best_slide(result.offset.x, result.offset.y, bounds, obstacles, gap, range)
+  claim result.is_crowded == not has_clear_slide(bounds, obstacles, gap, range)
+  claim result.is_crowded or is_clear(result.offset.x, result.offset.y, bounds, obstacles, gap)
 
   rightward = slide_right(bounds, obstacles, gap)
   downward = slide_right(transposed(bounds), obstacles.map(transposed), gap)
 
-  if min(rightward, downward) > range {
+  // Turning everything on its side makes a slide to the right into one downward.
+  prove is_clear(0, downward, bounds, obstacles, gap)
+
+  is_crowded = min(rightward, downward) > range
+  offset = if is_crowded {
     Point { x: min(gap, range), y: min(gap, range) }
   } else if rightward <= downward {
     Point { x: rightward, y: 0 }
   } else {
     Point { x: 0, y: downward }
+  }
+
+  Slide { offset, is_crowded }
+}
+
+pub spec fn has_clear_slide(bounds: Rect, obstacles: [Rect], gap: Int, range: Int) -> Bool {
+  any distance in 0..=range {
+    is_clear(distance, 0, bounds, obstacles, gap) or is_clear(0, distance, bounds, obstacles, gap)
   }
 }
 

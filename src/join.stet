@@ -7,7 +7,7 @@ import ./block {
   drawn, drawn_is_listed, find, first_is_drawn_first, found_at_top, found_is_counted,
   found_is_only_one, graft, is_chain, is_leaf, list_at, may_go_at, may_hold,
 }
-import ./bump { is_best_slide, set_aside }
+import ./bump { has_clear_slide, is_best_slide, set_aside }
 import ./connection { Connection }
 import ./geometry { Point, Rect }
 import ./layout { bounds_of, lay_out }
@@ -101,8 +101,9 @@ pub fn join(
   id = first.id
   proof found_is_counted(loose, [], 0, :with_id(id))
   origin = joined.corner_of(id, options.style)
-  corner = bump(edit stacks, loose, origin, obstacles_on(stacks, options.style), options)
-  Displaced { block: id, fate: :bumped(corner) }
+  (corner, is_crowded) =
+    bump(edit stacks, loose, origin, obstacles_on(stacks, options.style), options)
+  Displaced { block: id, fate: :bumped(corner), is_crowded }
 }
 
 // Moves the loose blocks onto the held ones, if there's a place for them.
@@ -209,31 +210,40 @@ pub fn obstacles_on(stacks: [Stack], style: Style) -> List<Rect> {
   lay_out_stacks(stacks, style).flat_map(block => block.body)
 }
 
-// Sets the loose blocks down near `origin`, where they were, and returns their new corner. The
-// obstacles are passed in, so that bumping several stacks needn't lay out the workspace for each.
+// Sets the loose blocks down near `origin`, where they were, and returns their new corner and
+// whether that's crowded. The obstacles are passed in, so that bumping several stacks needn't lay
+// out the workspace for each.
 pub fn bump(
   edit stacks: List<Stack>,
   take loose: List<Block>,
   origin: Point,
   obstacles: [Rect],
   options: Options,
-) -> Point {
+) -> (Point, Bool) {
   proved require not loose.is_empty() and is_chain(loose)
   proved require are_obstacles_on(obstacles, stacks, options.style)
-  claim stacks.size == (old stacks).size + 1 and stacks[stacks.size - 1].at == result
+  claim stacks.size == (old stacks).size + 1 and stacks[stacks.size - 1].at == result.0
   claim stacks[stacks.size - 1].blocks == old loose
   claim every pattern: Pattern {
     copies_on(stacks, pattern) == copies_on(old stacks, pattern) + copies(old loose, pattern)
   }
 
   // They don't go far.
-  claim 0 <= result.x - origin.x <= options.bump_range
-  claim 0 <= result.y - origin.y <= options.bump_range
+  claim 0 <= result.0.x - origin.x <= options.bump_range
+  claim 0 <= result.0.y - origin.y <= options.bump_range
 
   // If there's room, all of them keep the gap from every block in every stack.
   claim is_best_slide(
-    result.x - origin.x,
-    result.y - origin.y,
+    result.0.x - origin.x,
+    result.0.y - origin.y,
+    bounds_of(lay_out(old loose, origin, options.style)),
+    obstacles,
+    options.bump_gap,
+    options.bump_range,
+  )
+
+  // If there isn't, the caller is told.
+  claim result.1 == not has_clear_slide(
     bounds_of(lay_out(old loose, origin, options.style)),
     obstacles,
     options.bump_gap,
@@ -241,7 +251,8 @@ pub fn bump(
   )
 
   bounds = bounds_of(lay_out(loose, origin, options.style))
-  corner = origin.plus(set_aside(bounds, obstacles, options.bump_gap, options.bump_range))
+  slide = set_aside(bounds, obstacles, options.bump_gap, options.bump_range)
+  corner = origin.plus(slide.offset)
   stacks.push(Stack(corner, loose))
-  corner
+  (corner, slide.is_crowded)
 }

@@ -180,9 +180,9 @@ fn bump_leftovers(
     invariant are_obstacles_on(obstacles, stacks, options.style)
 
     id = loose[0].id
-    at = bump(edit stacks, loose, corner_in(placed, id), obstacles, options)
+    (at, is_crowded) = bump(edit stacks, loose, corner_in(placed, id), obstacles, options)
     obstacles.append(obstacles_on(stacks.last_items(1), options.style))
-    bumped.push(Bumped { block: id, at })
+    bumped.push(Bumped { block: id, at, is_crowded })
   }
 
   bumped
