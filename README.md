@@ -92,10 +92,15 @@ Units are whole numbers, with lengths up to a million and coordinates up to ±1 
 would put a stack's corner beyond that is refused, and the drag goes on until you move or cancel it. A
 `take_out` that would bump a stack beyond it is refused too.
 
-With 100,000 blocks, a move takes about 0.15 ms, and a lift, a scene or a drop 10 to 80 ms. A
+With 100,000 blocks, a move takes about 0.2 ms, and a lift, a scene or a drop 10 to 80 ms. A
 showing default counts as a block. Each `set_label`, `set_default` or `remove` searches the workspace,
 so calling one for each of 40,000 blocks takes about 5 s. To change every label or default, build a
 new workspace.
+
+A lift is as quick if the blocks are all at one point, and takes about 7 ms more for each empty mouth
+of the held block. It only gets slow if they're heaped at many nearby points and `reach` is hundreds of
+times `switch_margin`. With 100,000 in a square 300 wide, a reach of 1,000 takes 0.15 s. A reach of a
+million takes 2.5 s, or over two minutes if the margin is 100.
 
 With 100,000 blocks, `take_out` takes about 10 ms, since it works on a copy. If it bumps anything,
 add the time of a scene, and about 1 ms for each leftover.
@@ -123,9 +128,10 @@ is only tested.
   as they were, with their defaults. A drag from a showing default takes its owner.
 - Starting, moving and canceling a drag leave the trees as they were.
 - A drag considers every connection that the held blocks fit, and no other.
-- The connections that found room have points more than `switch_margin` apart. Each has moved right by
-  whole steps, no farther than `reach`, and only past points that are within the margin of another's.
-  One finds no room only if that's true of every step, and then it stays where it was.
+- In a drag, the connections that found room have points more than `switch_margin` apart.
+- The search for those points moves each one right by twice the margin plus one at a time, no farther
+  than the reach, and only past points that are within the margin of another's. It finds no room only
+  if that's true of every point in reach, and then leaves the connection where it was.
 - Once a drag is more than a click, lining up exactly with a connection that found room previews it,
   unless the one that was previewed until then found none.
 - The preview doesn't change until the held blocks have been more than `switch_margin` from where
@@ -178,7 +184,8 @@ A call that fails leaves the workspace as it was. These calls refuse just what's
 - Which block or default is found at a point.
 - Where the held blocks are as a drag starts, which connection is previewed then, and where each
   connection lines up before it's given a point.
-- The order in which connections get their points, and that the later of two equally near ones wins.
+- That a drag gives the search for points your reach, the order in which connections get their points,
+  and that the later of two equally near ones wins.
 - That a drop does just what the marker showed, that the held blocks land at the previewed connection,
   and where displaced blocks are reattached.
 - That a stack stays still when blocks go above or around it.

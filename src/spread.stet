@@ -98,6 +98,7 @@ fn turns_of(targets: [Target]) -> List<Size> {
   claim every i in result { i < targets.size }
   claim every i in 0..targets.size { result.count_of(i) == 1 }
 
+  // The targets are already in drawing order, and each sort keeps the order of its ties.
   var turns = List.filled_by(targets.size, i => Size(i))
   turns.sort_by_int(i => -targets[i].stack)
   turns.sort_by_int(i => Int(targets[i].connection is :around(_, _)))
