@@ -2,7 +2,7 @@
 
 import snap_blocks { Block, BlockId, Connection, Displaced, Options, Point, Style, Workspace }
 import ./kit {
-  at, choice, corner_of, grab, label, make, move, number, outlines, plus, socket, step,
+  at, choice, corner_of, grab, label, make, move, number, outlines, plus, repeat, socket, step,
   workspace_of,
 }
 
@@ -101,4 +101,10 @@ test "a block that has moved away can line up with another connection where it b
   expect space.drag_to(at(20, 40)) == :below(1)
   expect space.drag_to(at(1, 40)) == :below(1)
   expect space.drag_to(at(0, 40)) == :above(2)
+}
+
+test "a block's own mouth wins a tie with wrapping that block" {
+  var space = dragging(repeat(9), [([repeat(1)], at(0, 0))], Options { reach: 50 })
+  expect preview_from_afar(edit space, at(0, 5)) == :around(1, 1)
+  expect preview_from_afar(edit space, at(0, 6)) == :inside(1, 1)
 }

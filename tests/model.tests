@@ -109,13 +109,6 @@ pub fn Model.offers(self, held: BlockId, resting: Scene, lifted: Scene) -> Map<C
       offers[:above(block.id)] = Point { x, y: y - last.bounds.bottom() }
     }
 
-    for part, rect in block.parts {
-      if not @fits(held, :in_part(block.id, part)) { continue }
-      middle = rect.y + rect.height / 2 - first.bounds.height / 2
-      top = if @shapes[held].form is :value(_) { middle } else { rect.y }
-      offers[:inside(block.id, part)] = Point { x: rect.x, y: top }
-    }
-
     for part, rect in first.parts {
       can_wrap = @shapes[held].parts[part] is :mouth
         and @shapes[held].form is not :value(_)
@@ -125,6 +118,13 @@ pub fn Model.offers(self, held: BlockId, resting: Scene, lifted: Scene) -> Map<C
       if can_wrap {
         offers[:around(block.id, part)] = Point { x: x - rect.x, y: y - rect.y + rect.height / 2 }
       }
+    }
+
+    for part, rect in block.parts {
+      if not @fits(held, :in_part(block.id, part)) { continue }
+      middle = rect.y + rect.height / 2 - first.bounds.height / 2
+      top = if @shapes[held].form is :value(_) { middle } else { rect.y }
+      offers[:inside(block.id, part)] = Point { x: rect.x, y: top }
     }
 
     if @fits(held, :under(block.id)) {
