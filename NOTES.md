@@ -1,38 +1,27 @@
 # Notes
 
-## Open questions
-Blocks that are lifted from a connection were to behave as before, but in two cases that would break
-a rule that must always hold. The rule wins in each. Are these the outcomes that you want?
-- With `reach` less than `switch_margin`, a click could take a block out of reach of its connection
-  (rule 16). It keeps the connection until it has left the margin.
-- Another connection's point may be where the block began, as when it sits exactly between two stacks
-  (rule 17). If I move away and come back to just that point, the other connection is previewed, even
-  if the preview hadn't changed on the way.
-
 ## Rules that must always hold
 1. A block never ends up inside or below itself.
 2. A value never sits in a socket of the wrong type, and blocks only join where their shapes fit.
-3. Dragging never loses a block, makes a second one, or changes a shape or a label.
-4. A block that I displace is reattached, or set down near where it was.
-5. The preview only changes when another connection is clearly closer, or it goes out of reach.
-6. Letting go does just what the preview showed, unless it's refused.
-7. Canceling a drag leaves everything as it was, and so does a call that fails.
-8. A drag holds just the block that I chose, with everything inside and below it. Choosing a default
+3. Dragging or taking out a block never loses a block or a default, makes a second one, or changes a
+   shape or a label. Each is still on the workspace or is handed back to me, just once. A default
+   stays in its socket, so when I uncover it, it has the same id and the labels that I last gave it.
+4. Dragging or taking out a block leaves alone every stack that it doesn't take blocks from or join.
+5. A block that I displace is reattached, or bumped to near where it was. A bumped stack that isn't
+   reported as crowded was set down the bump gap clear of every other block.
+6. A drag holds just the block that I chose, with everything inside and below it. Choosing a default
    chooses the block that owns its socket.
-9. I'm offered every connection that fits, and no other. One that found no room may be impossible to
-   preview.
-10. A drag leaves alone every stack that it doesn't lift from or join.
-11. Whatever I save can be loaded again.
-12. No drag ever takes a default out of its socket, loses it or changes it. When I uncover it, it has
-    the same id, and the labels that I last gave it.
+7. I'm offered every connection that fits, and no other. Once I've dragged away from where I began,
+   lining up exactly with one previews it, whichever way I came, and even if its point is just where
+   I began. The only exception is where connections found no room, and one of those may be impossible
+   to preview.
+8. The preview only changes when another connection is clearly closer, or it goes out of reach.
+9. A click changes no connection, even if my hand moves by as much as the switch margin, and even if
+   the reach is less than that.
+10. Letting go does just what the preview showed, unless it's refused.
+11. Canceling a drag leaves everything as it was, and so does a call that fails.
+12. Whatever I save can be loaded again.
 13. A socket with a default never looks empty, and never shows both the default and a value.
-14. Taking out a block loses nothing. Every block is either handed back to me or still on the
-    workspace, just once, with its labels and defaults.
-15. Taking out a block leaves every other stack just as it was.
-16. A click changes no connection, even if my hand moves by as much as the switch margin.
-17. Once I've dragged away from where I began, lining up exactly with a connection previews it,
-    whichever way I came. The only exception is where connections found no room.
-18. A bumped stack that isn't reported as crowded was set down the bump gap clear of every other block.
 
 ## Other rules
 - How near "nearby" is, and how much closer "clearly closer" is, are options. Their standard values
