@@ -1,7 +1,7 @@
 // A bump says whether it was crowded, which is when no slide within the bump range was clear.
 
 import snap_blocks { Block, Bumped, Displaced, Length, Options }
-import ./kit { at, choice, grab, move, number, step, workspace_of }
+import ./kit { at, choice, grab, make, move, number, socket, step, workspace_of }
 
 fn steps(count: Size, width: Length) -> List<Block> {
   List.filled_by(count, i => step(10 + i, width))
@@ -30,4 +30,16 @@ test "a bump is crowded only if the range is too short for the nearest clear pla
   grab(edit space, 9)
   space.drag_to(at(54, 8))
   expect space.drop().displaced == Displaced { block: 2, fate: :bumped(corner), is_crowded }
+}
+
+test "each leftover says for itself whether it's crowded" {
+  (bump_range, corner, is_crowded) = each((8, at(100, 12), true), (12, at(104, 4), false))
+  var list = make(1, :value("list"), List.filled(3, socket("number")))
+  for part in 0..3 { list = list.holding(part, [number(2 + part)]) }
+
+  var space = workspace_of([[list]], Options { bump_range })
+  expect space.take_out(1).bumped == [
+    Bumped { block: 3, at: at(52, 4), is_crowded: false },
+    Bumped { block: 4, at: corner, is_crowded },
+  ]
 }

@@ -40,6 +40,36 @@ test "the trees don't change during a drag, or when it's canceled" {
   expect space.scene() == before.scene()
 }
 
+test "a copy that's made during a drag goes on by itself" {
+  var space = workspace_of([[step(1, 40)]])
+  space.add([step(9, 40)], at(300, 0))
+  grab(edit space, 9)
+  space.drag_to(at(0, 40))
+
+  var other = copy space
+  space.drop()
+  expect outlines(space) == ["1 9"] and other.is_dragging()
+
+  other.drag_to(at(0, -40))
+  other.drop()
+  expect outlines(other) == ["9 1"] and other.stacks[0].at == at(0, -40)
+  expect outlines(space) == ["1 9"] and space.stacks[0].at == at(0, 0)
+}
+
+test "canceling with no drag does nothing, and canceled blocks can be thrown away" {
+  var space = workspace_of([[step(1, 40), step(2, 40), step(3, 40)]])
+  before = space
+  space.cancel_drag()
+  expect space.stacks == before.stacks and space.scene() == before.scene()
+
+  grab(edit space, 2)
+  space.drag_to(at(300, 0))
+  space.cancel_drag()
+  space.cancel_drag()
+  expect space.remove(2) == [step(2, 40), step(3, 40)] and outlines(space) == ["1"]
+  expect space.drop() fails problem and "{problem}" == "nothing is being dragged"
+}
+
 test "calls that come out of order are refused" {
   var space = workspace_of([[step(1)], [step(2)]])
   expect space.drag_to(at(0, 0)) fails :no_drag

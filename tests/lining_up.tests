@@ -1,6 +1,8 @@
 // Connections that would line up at the same spot get points of their own.
 
-import snap_blocks { Block, BlockId, Connection, Displaced, Options, Point, Style, Workspace }
+import snap_blocks {
+  Block, BlockId, Connection, Displaced, Dropped, Options, Point, Style, Workspace,
+}
 import ./kit {
   at, choice, corner_of, grab, label, make, move, number, outlines, plus, repeat, socket, step,
   workspace_of,
@@ -87,10 +89,49 @@ test "a step that fits exactly between two stacks can join either" {
   expect outlines(space) == ["2", "1 9"] and corner_of(space, 9) == at(0, 40)
 }
 
+test "a point moves if it's just the margin from another, and not if it's any farther" {
+  (x, on_left, on_right) = each((6, 2, 1), (7, 1, 2))
+  var space = dragging(step(9, 40), [([step(1, 40)], at(0, 0)), ([step(2, 40)], at(x, 0))])
+  expect preview_from_afar(edit space, at(0, 40)) == :below(on_left)
+  expect preview_from_afar(edit space, at(13, 40)) == :below(on_right)
+}
+
+// Steps 1 to `count` are added in that order at the origin, and step 9 is being dragged.
+fn over_a_pile(count: Size, options: Options = Options {}) -> Workspace {
+  dragging(step(9, 40), List.filled_by(count, i => ([step(i + 1, 40)], at(0, 0))), options)
+}
+
 test "the front stacks get their points first, until there's no room within the reach" {
-  var space = dragging(step(9, 40), List.filled_by(4, i => ([step(i + 1, 40)], at(0, 0))))
+  var space = over_a_pile(4)
   (x, id) = each((0, 4), (13, 3), (26, 2), (39, 2))
   expect preview_from_afar(edit space, at(x, 40)) == :below(id)
+}
+
+test "a point moves as far as the reach, and no farther" {
+  (reach, id) = each((26, 1), (25, 2))
+  var space = over_a_pile(3, Options { reach })
+  expect preview_from_afar(edit space, at(26, 40)) == :below(id)
+}
+
+test "with no margin, points are one unit apart" {
+  var space = over_a_pile(3, Options { switch_margin: 0 })
+  for x, id in [3, 2, 1] {
+    expect preview_from_afar(edit space, at(x, 40)) == :below(id)
+  }
+}
+
+test "a stack that grows may cover another, which stays where it is and can still be joined" {
+  var space = workspace_of([[step(1, 40)], [step(6, 40), step(7, 40), step(8, 40)]])
+  space.add([step(2, 40)], at(0, 80))
+  grab(edit space, 6)
+  space.drag_to(at(0, 40))
+  expect space.drop() == Dropped { connection: :below(1), displaced: none }
+  expect corner_of(space, 2) == at(0, 80) and space.scene().block_at(at(5, 85)) == 7
+
+  space.add([step(9, 40)], far_away)
+  grab(edit space, 9)
+  expect preview_from_afar(edit space, at(0, 120)) == :below(7)
+  expect preview_from_afar(edit space, at(13, 120)) == :below(2)
 }
 
 test "a block that has moved away can line up with another connection where it began" {

@@ -1,6 +1,7 @@
 import snap_blocks { Block, Connection, Extent, Point }
 import ./kit {
-  at, grab, if_else, make, move, number, plus, repeat, start, step, stop, truth, workspace_of,
+  at, grab, if_else, label, make, move, number, outlines, plus, repeat, start, step, stop, truth,
+  workspace_of,
 }
 
 // Returns what's previewed when `held` is brought to `corner`, with `resting` at the origin.
@@ -36,6 +37,14 @@ test "a value passes over a socket of the wrong type for one that fits" {
   expect preview(resting, [number(9)], at(50, 28)) == :inside(2, 1)
   expect preview(resting, [number(9)], at(34, 8)) is none
   expect preview([step(1)], [number(9)], at(0, 40)) is none
+}
+
+test "a type only matches by its exact name" {
+  var space = workspace_of([[move(1)], [make(9, :value("Number"), [label(20)])]])
+  grab(edit space, 9)
+  expect space.drag_to(at(54, 8)) is none
+  expect space.drop().connection is none
+  expect outlines(space) == ["1()", "9"] and space.stacks[1].at == at(54, 8)
 }
 
 test "held blocks can't snap to themselves" {
