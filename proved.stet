@@ -2,8 +2,7 @@
 
 import ./src/block { BlockId }
 import ./src/drag { Drag }
-import ./src/geometry { Point }
-import ./src/snap { square }
+import ./src/geometry { Point, squared_distance }
 import ./src/workspace { Workspace }
 
 // Whatever an editor saves, even during a drag, can be loaded again just as it was.
@@ -31,7 +30,7 @@ pub fn click_keeps_connection(
 ) -> Bool {
   spec margin = space.options.switch_margin
 
-  proved require every pointer in moves { square(pressed, pointer) <= margin * margin }
+  proved require every pointer in moves { squared_distance(pressed, pointer) <= margin * margin }
   claim if succeeds { result }
 
   still = Drag(space.stacks, id, pressed, space.options)

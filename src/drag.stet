@@ -2,13 +2,13 @@
 
 import ./block { Block, BlockId, Pattern, copies, drawn, ids_of, is_chain }
 import ./connection { Connection, connection_at }
-import ./geometry { Point, Rect }
+import ./geometry { Point, Rect, is_within, squared_distance }
 import ./join { Displaced, bumps_nearby, join, only_joins }
 import ./layout { Placed, lay_out, shows }
 import ./options { Options }
 import ./problem { Problem }
 import ./scene { Marker, Scene, drawn_on, lay_out_stacks }
-import ./snap { choose, is_kept, is_right_choice, is_within, keeps, lines_up, square }
+import ./snap { choose, is_kept, is_right_choice, keeps, lines_up }
 import ./spread { are_apart, spread }
 import ./stack { Stack, copies_on, is_lifted_from, lift, locate, owner_of, remains_of }
 import ./target { Target, find_targets, offers }
@@ -55,7 +55,7 @@ pub spec fn Drag.copies(self, pattern: Pattern) -> Int {
 pub spec fn Drag.follows(self, before: Drag, pointer: Point, options: Options) -> Bool {
   reach = options.reach
   margin = options.switch_margin
-  is_click = before.click is some(start) and square(start, @corner) <= margin * margin
+  is_click = before.click is some(start) and squared_distance(start, @corner) <= margin * margin
   stays = is_click
     or (before.origin is some(point)
       and is_kept(@targets, point, @corner, reach, margin)

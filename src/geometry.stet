@@ -41,3 +41,30 @@ pub fn Rect.union(self, other: Rect) -> Rect {
   y = min(@y, other.y)
   Rect { x, y, width: max(@right(), other.right()) - x, height: max(@bottom(), other.bottom()) - y }
 }
+
+// Distances are compared by their squares, which are whole numbers.
+pub spec fn squared_distance(a: Point, b: Point) -> Int {
+  (a.x - b.x) * (a.x - b.x) + (a.y - b.y) * (a.y - b.y)
+}
+
+// The square of a Length.
+pub type Squared = Int where 0 <= it <= 1_000_000_000_000
+
+// Returns none if the points are more than `limit` apart.
+pub fn squared_distance_within(a: Point, b: Point, limit: Length) -> Squared? {
+  claim if result is some(found) { found == squared_distance(a, b) }
+  claim (result is none) == (squared_distance(a, b) > limit * limit)
+
+  Point { x, y } = a.minus(b)
+  if not (-limit <= x <= limit and -limit <= y <= limit) { return none }
+
+  squared = x * x + y * y
+  if squared <= limit * limit { squared } else { none }
+}
+
+// Says whether the points are at most `distance` apart.
+pub fn is_within(a: Point, b: Point, distance: Length) -> Bool {
+  claim result == (squared_distance(a, b) <= distance * distance)
+
+  squared_distance_within(a, b, distance) is not none
+}

@@ -1,6 +1,6 @@
 // Chooses which target the held blocks snap to.
 
-import ./geometry { Length, Point }
+import ./geometry { Length, Point, Squared, squared_distance, squared_distance_within }
 import ./target { Target }
 
 // Returns the position in `targets` of the one to preview, now that the held blocks are at
@@ -42,7 +42,9 @@ pub fn keeps(
 }
 
 pub spec fn lines_up(targets: [Target], corner: Point) -> Bool {
-  any target in targets { target.has_room and square(target.point, corner) == 0 }
+  any target in targets {
+    target.has_room and squared_distance(target.point, corner) == 0
+  }
 }
 
 pub spec fn is_kept(
@@ -52,9 +54,10 @@ pub spec fn is_kept(
   reach: Int,
   margin: Int,
 ) -> Bool {
-  squared = square(point, corner)
-  squared <= reach * reach
-    and every other in targets { not leads_by(margin, square(other.point, corner), squared) }
+  squared = squared_distance(point, corner)
+  squared <= reach * reach and every other in targets {
+    not leads_by(margin, squared_distance(other.point, corner), squared)
+  }
 }
 
 pub spec fn is_right_choice(
@@ -65,10 +68,11 @@ pub spec fn is_right_choice(
   reach: Int,
   margin: Int,
 ) -> Bool {
-  i = chosen else return every target in targets { square(target.point, corner) > reach * reach }
+  i = chosen
+    else return every target in targets { squared_distance(target.point, corner) > reach * reach }
   if i >= targets.size { return false }
 
-  squared = square(targets[i].point, corner)
+  squared = squared_distance(targets[i].point, corner)
   if squared > reach * reach { return false }
 
   // The current one is only kept if no other is clearly closer.
@@ -80,7 +84,7 @@ pub spec fn is_right_choice(
   was = current else return is_nearest(targets, i, corner)
   if was >= targets.size { return false }
 
-  old_squared = square(targets[was].point, corner)
+  old_squared = squared_distance(targets[was].point, corner)
   is_nearest(targets, i, corner)
     and (old_squared > reach * reach or leads_by(margin, squared, old_squared))
 }
@@ -88,15 +92,13 @@ pub spec fn is_right_choice(
 // No other target is nearer than this one, and none that has room loses a tie to one that hasn't.
 spec fn is_nearest(targets: [Target], i: Size, corner: Point) -> Bool {
   chosen = targets.get(i) else return false
-  least = square(chosen.point, corner)
+  least = squared_distance(chosen.point, corner)
   every other in targets {
-    least <= square(other.point, corner)
-      and if other.has_room and not chosen.has_room { least < square(other.point, corner) }
+    least <= squared_distance(other.point, corner)
+      and if other.has_room and not chosen.has_room {
+        least < squared_distance(other.point, corner)
+      }
   }
-}
-
-pub spec fn square(a: Point, b: Point) -> Int {
-  (a.x - b.x) * (a.x - b.x) + (a.y - b.y) * (a.y - b.y)
 }
 
 // √near + margin < √far
@@ -114,17 +116,14 @@ pub proof fn leads_by_compares_distances(margin: Length, near: Length, far: Leng
   prove (near + margin < far) == (excess > tie)
 }
 
-// The square of a distance that's within reach. Squares are exact, where distances aren't.
-type Squared = Int where 0 <= it <= 1_000_000_000_000
-
 fn find_nearest(targets: [Target], corner: Point, reach: Length) -> (Size, Squared)? {
   claim if result is some((i, least)) {
     i < targets.size
-      and least == square(targets[i].point, corner)
+      and least == squared_distance(targets[i].point, corner)
       and least <= reach * reach
       and is_nearest(targets, i, corner)
   } else {
-    every target in targets { square(target.point, corner) > reach * reach }
+    every target in targets { squared_distance(target.point, corner) > reach * reach }
   }
 
   var nearest: (Size, Squared)? = none
@@ -139,25 +138,6 @@ fn find_nearest(targets: [Target], corner: Point, reach: Length) -> (Size, Squar
   }
 
   nearest
-}
-
-// Says whether the points are at most `distance` apart.
-pub fn is_within(a: Point, b: Point, distance: Length) -> Bool {
-  claim result == (square(a, b) <= distance * distance)
-
-  squared_distance_within(a, b, distance) is not none
-}
-
-// Returns none if the points are more than `reach` apart.
-fn squared_distance_within(a: Point, b: Point, reach: Length) -> Squared? {
-  claim if result is some(found) { found == square(a, b) }
-  claim (result is none) == (square(a, b) > reach * reach)
-
-  Point { x, y } = a.minus(b)
-  if not (-reach <= x <= reach and -reach <= y <= reach) { return none }
-
-  squared = x * x + y * y
-  if squared <= reach * reach { squared } else { none }
 }
 
 // Says whether √near + margin < √far, by squaring both sides twice.

@@ -3,15 +3,16 @@
 
 part proofs/spread
 
-import ./geometry { Length, Point }
-import ./snap { is_within, square }
+import ./geometry { Length, Point, is_within, squared_distance }
 import ./target { Target }
 
 // Says whether the targets that have room are all more than `margin` from one another.
 pub spec fn are_apart(targets: [Target], margin: Int) -> Bool {
   every i, a in targets {
     every j, b in targets {
-      if i != j and a.has_room and b.has_room { square(a.point, b.point) > margin * margin }
+      if i != j and a.has_room and b.has_room {
+        squared_distance(a.point, b.point) > margin * margin
+      }
     }
   }
 }
@@ -49,7 +50,7 @@ pub fn spread(edit targets: List<Target>, reach: Length, margin: Length) {
     every point: Point {
       if was_passed(point, target, (old targets)[i].point, reach, margin) {
         any other in targets {
-          other.has_room and square(other.point, point) <= margin * margin
+          other.has_room and squared_distance(other.point, point) <= margin * margin
         }
       }
     }
@@ -142,7 +143,7 @@ fn Given.crowds(self, point: Point) -> Bool {
   first = @cell_of(point.x - @margin, point.y - @margin)
   last = @cell_of(point.x + @margin, point.y + @margin)
   prove every other: Point {
-    if square(other, point) <= @margin * @margin {
+    if squared_distance(other, point) <= @margin * @margin {
       first.x <= cell_at(other, @margin).x <= last.x
         and first.y <= cell_at(other, @margin).y <= last.y
     }
@@ -152,13 +153,15 @@ fn Given.crowds(self, point: Point) -> Bool {
 
   for x in first.x..last.x + 1 {
     invariant every other: Point {
-      if @has(other) and cell_at(other, @margin).x < x { square(other, point) > @margin * @margin }
+      if @has(other) and cell_at(other, @margin).x < x {
+        squared_distance(other, point) > @margin * @margin
+      }
     }
 
     for y in first.y..last.y + 1 {
       invariant every other: Point {
         if @has(other) and cell_at(other, @margin).x == x and cell_at(other, @margin).y < y {
-          square(other, point) > @margin * @margin
+          squared_distance(other, point) > @margin * @margin
         }
       }
 

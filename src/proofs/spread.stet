@@ -11,7 +11,9 @@ spec fn Given.has(self, point: Point) -> Bool {
 }
 
 spec fn Given.is_near(self, point: Point) -> Bool {
-  any other: Point { @has(other) and square(other, point) <= @margin * @margin }
+  any other: Point {
+    @has(other) and squared_distance(other, point) <= @margin * @margin
+  }
 }
 
 // Says whether strides from `start` lead to `x`, and every point before that is crowded.
@@ -33,12 +35,12 @@ proof fn near_is_in_cells(point: Point, center: Point, margin: Length) {
   spec stride = 2 * margin + 1
   spec cell = cell_at(point, margin)
 
-  claim if square(point, center) <= margin * margin {
+  claim if squared_distance(point, center) <= margin * margin {
     (center.x - margin).floor_div(stride) <= cell.x <= (center.x + margin).floor_div(stride)
       and (center.y - margin).floor_div(stride) <= cell.y <= (center.y + margin).floor_div(stride)
   }
 
-  if square(point, center) <= margin * margin {
+  if squared_distance(point, center) <= margin * margin {
     cells_are_in_order(center.x - margin, point.x, stride)
     cells_are_in_order(point.x, center.x + margin, stride)
     cells_are_in_order(center.y - margin, point.y, stride)
