@@ -2,13 +2,13 @@
 
 import ./block { Block, BlockId, Pattern, copies, drawn, ids_of, is_chain }
 import ./connection { Connection, connection_at }
-import ./geometry { Point, Rect, is_within, squared_distance }
+import ./geometry { Point, Rect }
 import ./join { Displaced, bumps_nearby, join, only_joins }
 import ./layout { Placed, lay_out, shows }
 import ./options { Options }
 import ./problem { Problem }
 import ./scene { Marker, Scene, drawn_on, lay_out_stacks }
-import ./snap { choose, is_kept, is_right_choice, keeps, lines_up }
+import ./snap { Preview }
 import ./spread { are_apart, spread }
 import ./stack { Stack, copies_on, is_lifted_from, lift, locate, owner_of, remains_of }
 import ./target { Target, find_targets, offers }
@@ -22,21 +22,12 @@ pub type Drag {
   corner: Point,
   grip: Point,
 
-  // Every connection that the held blocks fit, and the position of the one that's previewed.
+  // Every connection that the held blocks fit, and which of them is previewed.
   targets: List<Target>,
-  previewed: Size?,
-
-  // Where the blocks were lifted from, until they've been more than the switch margin from there.
-  // So far the drag may be only a click, and its preview doesn't change.
-  click: Point?,
-
-  // Where the blocks were lifted from, until the preview first changes. A socket shrinks without
-  // its value, perhaps by more than the reach, so being near here keeps the connection that they
-  // had.
-  origin: Point?,
+  preview: Preview,
 }
   claim not @held.is_empty() and is_chain(@held)
-  claim if @previewed is some(i) { i < @targets.size }
+  claim if @preview.target is some(i) { i < @targets.size }
   claim every target in @targets { target.is_valid() }
   claim every id: BlockId {
     copies_on(@rest, :with_id(id)) + copies(@held, :with_id(id)) <= 1
@@ -53,24 +44,10 @@ pub spec fn Drag.copies(self, pattern: Pattern) -> Int {
 // Says whether `before` became this drag by moving to `pointer`, and choosing a preview by the
 // rule.
 pub spec fn Drag.follows(self, before: Drag, pointer: Point, options: Options) -> Bool {
-  reach = options.reach
-  margin = options.switch_margin
-  is_click = before.click is some(start) and squared_distance(start, @corner) <= margin * margin
-  stays = is_click
-    or (before.origin is some(point)
-      and is_kept(@targets, point, @corner, reach, margin)
-      and not lines_up(@targets, @corner))
-  click = if is_click { before.click } else { none }
-  origin = if @previewed == before.previewed { before.origin } else { none }
-
   @corner.x == pointer.x + @grip.x
     and @corner.y == pointer.y + @grip.y
-    and identical(self, Drag { ..before, corner: @corner, previewed: @previewed, click, origin })
-    and if stays {
-      @previewed == before.previewed
-    } else {
-      is_right_choice(@targets, @corner, before.previewed, @previewed, reach, margin)
-    }
+    and identical(self, Drag { ..before, corner: @corner, preview: @preview })
+    and @preview.follows(before.preview, @targets, @corner, options.reach, options.switch_margin)
 }
 
 pub spec fn Drag.is_spread_by(self, margin: Int) -> Bool { are_apart(@targets, margin) }
@@ -78,11 +55,11 @@ pub spec fn Drag.is_spread_by(self, margin: Int) -> Bool { are_apart(@targets, m
 // Says whether a target that lines up exactly is previewed, whatever was previewed `before`. That
 // leaves out a click, and targets that found no room.
 pub spec fn Drag.previews_what_lines_up(self, before: Drag) -> Bool {
-  if @click is not none { return true }
-  if before.previewed is some(was) and not before.targets[was].has_room { return true }
+  if @preview.stage is :click { return true }
+  if before.preview.target is some(was) and not before.targets[was].has_room { return true }
 
   every i, target in @targets {
-    if target.has_room and target.point == @corner { @previewed == i }
+    if target.has_room and target.point == @corner { @preview.target == i }
   }
 }
 
@@ -93,7 +70,7 @@ pub spec fn Drag.has_only_moved(self, before: Drag) -> Bool {
 
 // Says whether dropping the held blocks could give these stacks, without disturbing any other.
 pub spec fn Drag.spares_others(self, stacks: [Stack]) -> Bool {
-  if @previewed is some(i) { return only_joins(@rest, stacks, @targets[i].connection) }
+  if @preview.target is some(i) { return only_joins(@rest, stacks, @targets[i].connection) }
 
   stacks.last() is some(front)
     and front.at == @corner
@@ -147,11 +124,9 @@ pub fn Drag.new(stacks: [Stack], id: BlockId, pointer: Point, options: Options) 
   spread(edit targets, options.reach, options.switch_margin)
 
   // Letting go without moving changes no connection.
-  previewed = targets.find_where(target => target.connection == home)
-  origin = previewed.map(_ => corner)
-
-  grip = corner.minus(pointer)
-  Drag { held, rest, corner, grip, targets, previewed, click: corner, origin }
+  target = targets.find_where(each => each.connection == home)
+  preview = Preview { target, origin: corner }
+  Drag { held, rest, corner, grip: corner.minus(pointer), targets, preview }
 }
 
 pub fn Drag.move_to(edit self, pointer: Point, options: Options) {
@@ -159,23 +134,14 @@ pub fn Drag.move_to(edit self, pointer: Point, options: Options) {
   claim if @is_spread_by(options.switch_margin) { @previews_what_lines_up(old self) }
 
   @corner = pointer.plus(@grip)
-  reach = options.reach
-  margin = options.switch_margin
-  if @click is some(start) and is_within(start, @corner, margin) { return }
-
-  @click = none
-  if @origin is some(origin) and keeps(@targets, origin, @corner, reach, margin) { return }
-
-  chosen = choose(@targets, @corner, @previewed, reach, margin)
-  if chosen != @previewed { @origin = none }
-  @previewed = chosen
+  @preview = @preview.after_move(@targets, @corner, options.reach, options.switch_margin)
 }
 
 pub fn Drag.connection(self) -> Connection? {
   // The claims about a preview are about its position, and the caller is only told this.
-  claim if @previewed is some(i) { result == @targets[i].connection } else { result is none }
+  claim if @preview.target is some(i) { result == @targets[i].connection } else { result is none }
 
-  @targets[try @previewed].connection
+  @targets[try @preview.target].connection
 }
 
 // Returns the stacks as they'd be if the held blocks were dropped now.
@@ -186,7 +152,7 @@ pub fn Drag.outcome(self, options: Options) -> (List<Stack>, Dropped) {
   claim result.1.connection is none or bumps_nearby(@rest, result.0, result.1.displaced, options)
 
   var stacks = copy @rest, displaced: Displaced? = none
-  if @previewed is some(i) {
+  if @preview.target is some(i) {
     displaced = join(edit stacks, @held, @targets[i], options)
   } else {
     stacks.push(Stack(@corner, @held))
@@ -198,7 +164,7 @@ pub fn Drag.outcome(self, options: Options) -> (List<Stack>, Dropped) {
 // Says whether `placed` has the stacks as they'd be after a previewed drop, and then the held
 // blocks.
 pub spec fn Drag.is_shown_by(self, placed: [Placed], options: Options) -> Bool {
-  if @previewed is none { return shows(placed, drawn_on(@rest) + drawn(@held, false)) }
+  if @preview.target is none { return shows(placed, drawn_on(@rest) + drawn(@held, false)) }
   if @outcome(options) returns outcome { shows(placed, drawn_on(outcome.0) + drawn(@held, false)) }
 }
 
@@ -215,7 +181,10 @@ pub fn Drag.scene(self, options: Options) -> Scene {
 
 // The preview is drawn from the outcome itself, so a drop can't do anything else.
 fn Drag.scene_underneath(self, options: Options) -> Scene {
-  claim shows(result.blocks, drawn_on(if @previewed is none { @rest } else { @outcome(options).0 }))
+  claim shows(
+    result.blocks,
+    drawn_on(if @preview.target is none { @rest } else { @outcome(options).0 }),
+  )
 
   connection = @connection() else return Scene { blocks: lay_out_stacks(@rest, options.style) }
   (stacks, dropped) = @outcome(options)

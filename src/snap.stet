@@ -1,55 +1,169 @@
-// Chooses which target the held blocks snap to.
+// The rule for the preview, which is the target that the held blocks would snap to.
+//
+// A click doesn't change the preview. After that, it's kept while it's in reach and no other target
+// is clearly closer, and otherwise goes to the nearest target in reach.
 
-import ./geometry { Length, Point, Squared, squared_distance, squared_distance_within }
+import ./geometry { Length, Point, Squared, is_within, squared_distance, squared_distance_within }
 import ./target { Target }
 
-// Returns the position in `targets` of the one to preview, now that the held blocks are at
-// `corner`. `current` is the one that was previewed until now. Of two that are equally near, one
-// that has room wins, or else the later.
-pub fn choose(
+pub data Preview {
+  // The position of the previewed target among the drag's targets.
+  target: Size?,
+
+  // Where the held blocks' top left corner was when they were lifted.
+  origin: Point,
+
+  stage: Stage = :click,
+}
+
+// How far a drag has got. It never goes back to an earlier stage.
+pub type Stage =
+  | click    // The blocks haven't been more than the switch margin from their origin.
+  | leaving  // They have, but the preview is still the one that the drag began with.
+  | away     // The preview has changed, so the origin no longer matters.
+
+// Returns the preview once the held blocks have moved to `corner`.
+pub fn Preview.after_move(
+  self,
+  targets: [Target],
+  corner: Point,
+  reach: Length,
+  margin: Length,
+) -> Preview {
+  require if @target is some(i) { i < targets.size }
+  claim result.follows(self, targets, corner, reach, margin)
+
+  has_left = @stage is :click and not is_within(@origin, corner, margin)
+  stage: Stage = if has_left { :leaving } else { @stage }
+  target = match stage {
+    :click => @target
+    :leaving => choose(targets, corner, @target, reach, margin, @origin)
+    :away => choose(targets, corner, @target, reach, margin)
+  }
+
+  Preview { target, origin: @origin, stage: if target == @target { stage } else { :away } }
+}
+
+// Returns the position in `targets` of the one to preview, where `current` was until now.
+//
+// If there's an `origin`, the current target may be measured from there too. A socket shrinks
+// without its value, perhaps by more than the reach, so its own point may be far from where that
+// value still is.
+fn choose(
   targets: [Target],
   corner: Point,
   current: Size?,
   reach: Length,
   margin: Length,
+  origin: Point? = none,
 ) -> Size? {
   require if current is some(i) { i < targets.size }
-  claim is_right_choice(targets, corner, current, result, reach, margin)
+  claim is_right_choice(targets, corner, current, result, reach, margin, origin)
 
-  (nearest, nearest_squared) = try find_nearest(targets, corner, reach)
-  kept = current else return nearest
-  kept_squared = squared_distance_within(targets[kept].point, corner, reach) else return nearest
-  if is_clearly_closer(nearest_squared, kept_squared, margin) { nearest } else { kept }
+  nearest = find_nearest(targets, corner, reach)
+  kept = current else return nearest?.target
+
+  // An origin may be right on top of another target, which mustn't be hidden by it.
+  is_on_a_target = nearest is some(found) and found.squared == 0 and targets[found.target].has_room
+  stays = is_near_enough(targets[kept].point, corner, nearest, reach, margin)
+    or (origin is some(point)
+      and not is_on_a_target
+      and is_near_enough(point, corner, nearest, reach, margin))
+
+  if stays { kept } else { nearest?.target }
 }
 
-// Says whether a preview that's measured from `point` is kept: it's in reach, no target is clearly
-// closer, and none lines up exactly. `point` isn't a target's own, so it may be right on top of
-// one.
-pub fn keeps(
-  targets: [Target],
+// A target's position among the targets, and how far it is from the held blocks.
+data Nearest { target: Size, squared: Squared }
+
+// Finds the nearest target in reach. Of two that are equally near, one that has room wins, or else
+// the later.
+fn find_nearest(targets: [Target], corner: Point, reach: Length) -> Nearest? {
+  claim is_nearest_in_reach(targets, result?.target, corner, reach)
+  claim if result is some(found) {
+    found.squared == squared_distance(targets[found.target].point, corner)
+  }
+
+  var nearest: Nearest? = none
+  for i, target in targets {
+    squared = squared_distance_within(target.point, corner, reach) else continue
+    if nearest is some(best) {
+      loses_tie = targets[best.target].has_room and not target.has_room
+      if best.squared < squared or (best.squared == squared and loses_tie) { continue }
+    }
+
+    nearest = Nearest { target: i, squared }
+  }
+
+  nearest
+}
+
+// Says whether `point` is in reach, and the nearest target isn't clearly closer.
+fn is_near_enough(
   point: Point,
   corner: Point,
+  nearest: Nearest?,
   reach: Length,
   margin: Length,
 ) -> Bool {
-  claim result == (is_kept(targets, point, corner, reach, margin) and not lines_up(targets, corner))
-
   squared = squared_distance_within(point, corner, reach) else return false
-  (nearest, nearest_squared) = find_nearest(targets, corner, reach) else return true
-  if nearest_squared == 0 and targets[nearest].has_room { return false }
-
-  not is_clearly_closer(nearest_squared, squared, margin)
+  not (nearest is some(rival) and is_clearly_closer(rival.squared, squared, margin))
 }
 
-pub spec fn lines_up(targets: [Target], corner: Point) -> Bool {
-  any target in targets {
-    target.has_room and squared_distance(target.point, corner) == 0
-  }
+// Says whether √near + margin < √far, by squaring both sides twice.
+fn is_clearly_closer(near: Squared, far: Squared, margin: Length) -> Bool {
+  claim result == leads_by(margin, near, far)
+
+  excess = i128(far - near - margin * margin)
+  excess > 0 and excess * excess > i128(4 * margin * margin) * near
 }
 
-pub spec fn is_kept(
+// The rest of this file is the same rule in the terms that the claims use.
+
+// Says whether this is what the preview `before` becomes when the held blocks move to `corner`.
+pub spec fn Preview.follows(
+  self,
+  before: Preview,
   targets: [Target],
+  corner: Point,
+  reach: Int,
+  margin: Int,
+) -> Bool {
+  if before.stage is :click and squared_distance(before.origin, corner) <= margin * margin {
+    return self == before
+  }
+
+  origin = if before.stage is :away { none } else { before.origin }
+  stage: Stage = if before.stage is :away or @target != before.target { :away } else { :leaving }
+  @origin == before.origin
+    and @stage == stage
+    and is_right_choice(targets, corner, before.target, @target, reach, margin, origin)
+}
+
+spec fn is_right_choice(
+  targets: [Target],
+  corner: Point,
+  current: Size?,
+  chosen: Size?,
+  reach: Int,
+  margin: Int,
+  origin: Point?,
+) -> Bool {
+  i = current else return is_nearest_in_reach(targets, chosen, corner, reach)
+  if i >= targets.size { return false }
+
+  stays = is_unbeaten(targets[i].point, targets, corner, reach, margin)
+    or (origin is some(point)
+      and is_unbeaten(point, targets, corner, reach, margin)
+      and not lines_up(targets, corner))
+
+  if stays { chosen == current } else { is_nearest_in_reach(targets, chosen, corner, reach) }
+}
+
+// `point` is in reach, and no target is clearly closer.
+spec fn is_unbeaten(
   point: Point,
+  targets: [Target],
   corner: Point,
   reach: Int,
   margin: Int,
@@ -60,42 +174,23 @@ pub spec fn is_kept(
   }
 }
 
-pub spec fn is_right_choice(
-  targets: [Target],
-  corner: Point,
-  current: Size?,
-  chosen: Size?,
-  reach: Int,
-  margin: Int,
-) -> Bool {
-  i = chosen
-    else return every target in targets { squared_distance(target.point, corner) > reach * reach }
-  if i >= targets.size { return false }
-
-  squared = squared_distance(targets[i].point, corner)
-  if squared > reach * reach { return false }
-
-  // The current one is only kept if no other is clearly closer.
-  if chosen == current {
-    return is_kept(targets, targets[i].point, corner, reach, margin)
+spec fn lines_up(targets: [Target], corner: Point) -> Bool {
+  any target in targets {
+    target.has_room and squared_distance(target.point, corner) == 0
   }
-
-  // A new one is the nearest of all, and the old one was out of reach or clearly farther.
-  was = current else return is_nearest(targets, i, corner)
-  if was >= targets.size { return false }
-
-  old_squared = squared_distance(targets[was].point, corner)
-  is_nearest(targets, i, corner)
-    and (old_squared > reach * reach or leads_by(margin, squared, old_squared))
 }
 
-// No other target is nearer than this one, and none that has room loses a tie to one that hasn't.
-spec fn is_nearest(targets: [Target], i: Size, corner: Point) -> Bool {
-  chosen = targets.get(i) else return false
-  least = squared_distance(chosen.point, corner)
-  every other in targets {
+// No target is nearer than the chosen one, and none that has room loses a tie to one that hasn't.
+// There's no choice just when no target is in reach.
+spec fn is_nearest_in_reach(targets: [Target], chosen: Size?, corner: Point, reach: Int) -> Bool {
+  i = chosen
+    else return every target in targets { squared_distance(target.point, corner) > reach * reach }
+
+  nearest = targets.get(i) else return false
+  least = squared_distance(nearest.point, corner)
+  least <= reach * reach and every other in targets {
     least <= squared_distance(other.point, corner)
-      and if other.has_room and not chosen.has_room {
+      and if other.has_room and not nearest.has_room {
         least < squared_distance(other.point, corner)
       }
   }
@@ -114,36 +209,4 @@ pub proof fn leads_by_compares_distances(margin: Length, near: Length, far: Leng
   spec excess = far * far - near * near - margin * margin
   spec tie = 2 * margin * near
   prove (near + margin < far) == (excess > tie)
-}
-
-fn find_nearest(targets: [Target], corner: Point, reach: Length) -> (Size, Squared)? {
-  claim if result is some((i, least)) {
-    i < targets.size
-      and least == squared_distance(targets[i].point, corner)
-      and least <= reach * reach
-      and is_nearest(targets, i, corner)
-  } else {
-    every target in targets { squared_distance(target.point, corner) > reach * reach }
-  }
-
-  var nearest: (Size, Squared)? = none
-  for i, target in targets {
-    squared = squared_distance_within(target.point, corner, reach) else continue
-    if nearest is some((best, least)) {
-      loses_tie = targets[best].has_room and not target.has_room
-      if least < squared or (least == squared and loses_tie) { continue }
-    }
-
-    nearest = (i, squared)
-  }
-
-  nearest
-}
-
-// Says whether √near + margin < √far, by squaring both sides twice.
-fn is_clearly_closer(near: Squared, far: Squared, margin: Length) -> Bool {
-  claim result == leads_by(margin, near, far)
-
-  excess = i128(far - near - margin * margin)
-  excess > 0 and excess * excess > i128(4 * margin * margin) * near
 }
