@@ -3,6 +3,7 @@
 pub module
 
 import ./src/block
+import ./src/bump
 import ./src/connection
 import ./src/drag
 import ./src/geometry
@@ -41,7 +42,7 @@ pub type Displaced = join.Displaced
 pub type Fate = join.Fate
 
 pub type TakenOut = take_out.TakenOut
-pub type Bumped = take_out.Bumped
+pub type Bumped = bump.Bumped
 
 pub type Scene = scene.Scene
 pub type Marker = scene.Marker

@@ -7,13 +7,10 @@ import ./block {
   drawn, drawn_is_listed, find, first_is_drawn_first, found_at_top, found_is_counted,
   found_is_only_one, graft, is_chain, is_leaf, list_at, may_go_at, may_hold,
 }
-import ./bump { has_clear_slide, is_best_slide, set_aside }
+import ./bump { Bumped, bump, is_bumped_from, obstacles_on }
 import ./connection { Connection }
-import ./geometry { Point, Rect }
-import ./layout { bounds_of, lay_out }
+import ./geometry { Point }
 import ./options { Options }
-import ./outline { Style }
-import ./scene { lay_out_stacks }
 import ./shape { Form, Part }
 import ./stack { Location, Stack, copies_on, locate }
 import ./target { Target }
@@ -53,16 +50,11 @@ pub spec fn bumps_nearby(
   other = displaced else return after.size == before.size
   :bumped(corner) = other.fate else return after.size == before.size
 
-  after.last() is some(front)
-    and front.blocks[0].id == other.block
-    and front.at == corner
-    and any source in before {
-      copies(source.blocks, :with_id(other.block)) > 0
-        and if source.corner_of(other.block, options.style) returns origin {
-          0 <= corner.x - origin.x <= options.bump_range
-            and 0 <= corner.y - origin.y <= options.bump_range
-        }
-    }
+  report = Bumped { block: other.block, at: corner, is_crowded: other.is_crowded }
+  after.last() is some(front) and any source in before {
+    copies(source.blocks, :with_id(other.block)) > 0
+      and is_bumped_from(front, source, report, options)
+  }
 }
 
 // The stack that's joined comes to the front, and one that's bumped goes in front of that.
@@ -101,9 +93,8 @@ pub fn join(
   id = first.id
   proof found_is_counted(loose, [], 0, :with_id(id))
   origin = joined.corner_of(id, options.style)
-  (corner, is_crowded) =
-    bump(edit stacks, loose, origin, obstacles_on(stacks, options.style), options)
-  Displaced { block: id, fate: :bumped(corner), is_crowded }
+  bumped = bump(edit stacks, loose, origin, obstacles_on(stacks, options.style), options)
+  Displaced { block: bumped.block, fate: :bumped(bumped.at), is_crowded: bumped.is_crowded }
 }
 
 // Moves the loose blocks onto the held ones, if there's a place for them.
@@ -193,66 +184,4 @@ fn first_vacancy(block: Block, form: Form, may_cover: Bool) -> Connection? {
   }
 
   none
-}
-
-// Says whether these are the strips of every block in every stack.
-pub spec fn are_obstacles_on(obstacles: [Rect], stacks: [Stack], style: Style) -> Bool {
-  (every stack in stacks { lay_out(stack.blocks, stack.at, style) returns _ })
-    and obstacles == stacks
-      .flat_map(stack => lay_out(stack.blocks, stack.at, style))
-      .flat_map(block => block.body)
-}
-
-// Returns what a bumped stack has to keep clear of.
-pub fn obstacles_on(stacks: [Stack], style: Style) -> List<Rect> {
-  claim are_obstacles_on(result, stacks, style)
-
-  lay_out_stacks(stacks, style).flat_map(block => block.body)
-}
-
-// Sets the loose blocks down near `origin`, where they were, and returns their new corner and
-// whether that's crowded. The obstacles are passed in, so that bumping several stacks needn't lay
-// out the workspace for each.
-pub fn bump(
-  edit stacks: List<Stack>,
-  take loose: List<Block>,
-  origin: Point,
-  obstacles: [Rect],
-  options: Options,
-) -> (Point, Bool) {
-  proved require not loose.is_empty() and is_chain(loose)
-  proved require are_obstacles_on(obstacles, stacks, options.style)
-  claim stacks.size == (old stacks).size + 1 and stacks[stacks.size - 1].at == result.0
-  claim stacks[stacks.size - 1].blocks == old loose
-  claim every pattern: Pattern {
-    copies_on(stacks, pattern) == copies_on(old stacks, pattern) + copies(old loose, pattern)
-  }
-
-  // They don't go far.
-  claim 0 <= result.0.x - origin.x <= options.bump_range
-  claim 0 <= result.0.y - origin.y <= options.bump_range
-
-  // If there's room, all of them keep the gap from every block in every stack.
-  claim is_best_slide(
-    result.0.x - origin.x,
-    result.0.y - origin.y,
-    bounds_of(lay_out(old loose, origin, options.style)),
-    obstacles,
-    options.bump_gap,
-    options.bump_range,
-  )
-
-  // If there isn't, the caller is told.
-  claim result.1 == not has_clear_slide(
-    bounds_of(lay_out(old loose, origin, options.style)),
-    obstacles,
-    options.bump_gap,
-    options.bump_range,
-  )
-
-  bounds = bounds_of(lay_out(loose, origin, options.style))
-  slide = set_aside(bounds, obstacles, options.bump_gap, options.bump_range)
-  corner = origin.plus(slide.offset)
-  stacks.push(Stack(corner, loose))
-  (corner, slide.is_crowded)
 }

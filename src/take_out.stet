@@ -4,23 +4,13 @@ import ./block {
   Block, BlockId, Pattern, Site, Step, block_at, copies, copies_in, cut, fits_at_end, graft,
   has_tail, is_chain, tails_around,
 }
-import ./geometry { Point }
-import ./join { are_obstacles_on, bump, obstacles_on }
+import ./bump { Bumped, are_obstacles_on, bump, is_bumped_from, obstacles_on }
 import ./layout { corner_in, lay_out }
 import ./options { Options }
 import ./stack { Location, Stack, copies_on }
 
 // The block that was taken out, with all that went with it, and the leftovers in reading order.
 pub data TakenOut { block: Block, bumped: List<Bumped> }
-
-// A leftover, with everything inside and below it. It starts a new stack, whose corner is `at`.
-pub data Bumped {
-  block: BlockId,
-  at: Point,
-
-  // No slide within `bump_range` was clear, so it may lie on other blocks.
-  is_crowded: Bool = false,
-}
 
 // Says whether `block` is `before` with just its defaults and, unless it's a value, the values in
 // its sockets.
@@ -35,16 +25,10 @@ pub spec fn is_handed_back(block: Block, before: Block) -> Bool {
   }
 }
 
-// Says whether `stack` is where `report` says, and has that block of `source` with everything
-// inside and below it, within `bump_range` of where it was.
-pub spec fn is_bumped_from(stack: Stack, source: Stack, report: Bumped, options: Options) -> Bool {
-  stack.at == report.at
-    and stack.blocks[0].id == report.block
-    and has_tail(source.blocks, stack.blocks)
-    and if source.corner_of(report.block, options.style) returns origin {
-      0 <= stack.at.x - origin.x <= options.bump_range
-        and 0 <= stack.at.y - origin.y <= options.bump_range
-    }
+// Says whether `stack` was bumped as `report` says, with all that was inside and below its first
+// block in `source`.
+pub spec fn is_leftover_of(stack: Stack, source: Stack, report: Bumped, options: Options) -> Bool {
+  is_bumped_from(stack, source, report, options) and has_tail(source.blocks, stack.blocks)
 }
 
 // Returns the stacks as they'd be if the block at `from` were taken out.
@@ -64,7 +48,7 @@ pub fn without_block(before: [Stack], from: Location, options: Options) -> (List
     or (result.0[..kept].get(from.stack)?.at == before[from.stack].at
       and result.0[..kept].without(from.stack) == others)
   claim every i, report in result.1.bumped {
-    is_bumped_from(result.0[kept + i], before[from.stack], report, options)
+    is_leftover_of(result.0[kept + i], before[from.stack], report, options)
   }
 
   source = before[from.stack]
@@ -166,7 +150,7 @@ fn bump_leftovers(
   spec start = (old stacks).size
 
   claim (old stacks).is_prefix_of(stacks) and stacks.size == start + result.size
-  claim every i, report in result { is_bumped_from(stacks[start + i], source, report, options) }
+  claim every i, report in result { is_leftover_of(stacks[start + i], source, report, options) }
   claim every pattern: Pattern {
     copies_on(stacks, pattern)
       == copies_on(old stacks, pattern) + (old leftovers).sum(loose => copies(loose, pattern))
@@ -179,10 +163,9 @@ fn bump_leftovers(
   for loose in take leftovers {
     invariant are_obstacles_on(obstacles, stacks, options.style)
 
-    id = loose[0].id
-    (at, is_crowded) = bump(edit stacks, loose, corner_in(placed, id), obstacles, options)
+    origin = corner_in(placed, loose[0].id)
+    bumped.push(bump(edit stacks, loose, origin, obstacles, options))
     obstacles.append(obstacles_on(stacks.last_items(1), options.style))
-    bumped.push(Bumped { block: id, at, is_crowded })
   }
 
   bumped

@@ -15,7 +15,7 @@ import ./scene { Scene, drawn_on, lay_out_stacks }
 import ./stack {
   Stack, copies_on, found_is_owner, is_lifted_from, lift, locate, owner_of, remains_of,
 }
-import ./take_out { TakenOut, is_bumped_from, is_handed_back, without_block }
+import ./take_out { TakenOut, is_leftover_of, is_handed_back, without_block }
 
 pub type Workspace {
   pub readonly options: Options,
@@ -138,7 +138,7 @@ pub fn Workspace.take_out(edit self, id: BlockId) -> ignorable TakenOut fails Pr
     kept = @stacks.size - result.bumped.size
     kept >= 0 and remains_of(@stacks[..kept], old @stacks, id) and any source in old @stacks {
       copies(source.blocks, :with_id(id)) > 0 and every i, report in result.bumped {
-        is_bumped_from(@stacks[kept + i], source, report, @options)
+        is_leftover_of(@stacks[kept + i], source, report, @options)
       }
     }
   }
