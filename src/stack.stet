@@ -4,8 +4,8 @@ part proofs/stack
 
 import ./block {
   Block, BlockId, Pattern, Site, all_blocks, block_at, copies, copies_are_listed, cut, find, follow,
-  found_is_counted, found_is_listed, has_new_default, has_one_owner, has_tail, is_chain, matching,
-  may_set_default, set_default, set_label,
+  found_is_counted, found_is_listed, has_one_owner, has_tail, is_chain, matching, may_set_default,
+  set_default, set_label,
 }
 import ./geometry { Extent, Point }
 import ./layout { corner_in, lay_out }
@@ -50,6 +50,16 @@ pub spec fn owner_of(stacks: [Stack], id: BlockId) -> Block? {
 
 spec fn all_on(stacks: [Stack]) -> [Block] { stacks.flat_map(stack => all_blocks(stack.blocks)) }
 
+// Says whether this is where the id's owner is. That block has the id just once, and the stack here
+// has both that id and the block's own.
+pub spec fn Location.finds(self, stacks: [Stack], id: BlockId) -> Bool {
+  owner = @block(stacks) else return false
+  owner == owner_of(stacks, id)
+    and Pattern.with_id(id).matches(owner) == 1
+    and copies(stacks[@stack].blocks, :with_id(id)) > 0
+    and copies(stacks[@stack].blocks, :with_id(owner.id)) > 0
+}
+
 // Says whether `blocks` are the block with this id and everything inside and below it, just as they
 // are in the stacks.
 pub spec fn is_lifted_from(blocks: [Block], stacks: [Stack], id: BlockId) -> Bool {
@@ -70,18 +80,7 @@ pub spec fn remains_of(rest: [Stack], stacks: [Stack], id: BlockId) -> Bool {
 pub fn locate(stacks: [Stack], id: BlockId) -> Location fails Problem {
   proved require copies_on(stacks, :with_id(id)) <= 1
   claim succeeds == (copies_on(stacks, :with_id(id)) > 0)
-  claim succeeds == (owner_of(stacks, id) is not none)
-  claim if succeeds { result.block(stacks) == owner_of(stacks, id) }
-  claim if succeeds {
-    result.block(stacks) is some(block)
-      and block.owns(id)
-      and copies(stacks[result.stack].blocks, :with_id(block.id)) > 0
-  }
-
-  claim if succeeds { copies(stacks[result.stack].blocks, :with_id(id)) > 0 }
-  claim if succeeds {
-    result.block(stacks) is some(block) and Pattern.with_id(id).matches(block) == 1
-  }
+  claim if succeeds { result.finds(stacks, id) } else { owner_of(stacks, id) is none }
 
   proof owner_exists(stacks, id)
   for index, stack in stacks {
@@ -119,6 +118,8 @@ internal fn Stack.corner_of(self, id: BlockId, style: Style) -> Point {
   corner_in(lay_out(@blocks, @at, style), id)
 }
 
+// Only this module can edit a stack's blocks, so these two pass a call on. A proof that uses one
+// sees the claims of the function that it calls.
 internal fn Stack.set_label(
   edit self,
   site: Site,
@@ -132,20 +133,6 @@ internal fn Stack.set_label(
 
 internal fn Stack.set_default(edit self, site: Site, part: Size, take default: Block?) -> Block? {
   proved require block_at(@blocks, site) is some(block) and may_set_default(block, part, default)
-  claim block_at(old @blocks, site) is some(before)
-    and block_at(@blocks, site) is some(after)
-    and result == before.default_in(part)
-    and has_new_default(after, before, part, old default)
-    and every pattern: Pattern {
-      copies(@blocks, pattern) + pattern.matches(before)
-        == copies(old @blocks, pattern) + pattern.matches(after)
-    }
-
-  claim if result is some(previous) { copies(old @blocks, :with_id(previous.id)) > 0 }
-  claim every id: BlockId {
-    copies(@blocks, :with_id(id)) + Int(result?.id == id)
-      == copies(old @blocks, :with_id(id)) + Int((old default)?.id == id)
-  }
 
   set_default(edit @blocks, site.path, site.index, part, default)
 }

@@ -13,7 +13,7 @@ import ./options { Options }
 import ./problem { Problem }
 import ./scene { Scene, drawn_on, lay_out_stacks }
 import ./stack {
-  Stack, copies_on, found_is_owner, is_lifted_from, lift, locate, owner_of, remains_of,
+  Location, Stack, copies_on, found_is_owner, is_lifted_from, lift, locate, owner_of, remains_of,
 }
 import ./take_out { TakenOut, is_leftover_of, is_handed_back, without_block }
 
@@ -102,10 +102,7 @@ pub fn Workspace.remove(edit self, id: BlockId) -> List<Block> fails Problem {
     }
   }
 
-  @check_idle()
-  location = locate(@stacks, id)
-  if location.follow(@stacks).id != id { fail :is_default(id) }
-
+  location = @locate_ordinary(id)
   removed = lift(edit @stacks, location)
   forget(edit @ids, ids_of(removed))
   removed
@@ -143,10 +140,7 @@ pub fn Workspace.take_out(edit self, id: BlockId) -> ignorable TakenOut fails Pr
     }
   }
 
-  @check_idle()
-  location = locate(@stacks, id)
-  if location.follow(@stacks).id != id { fail :is_default(id) }
-
+  location = @locate_ordinary(id)
   (stacks, taken) = without_block(@stacks, location, @options)
   for stack in stacks { check_range(stack.at) }
 
@@ -193,10 +187,8 @@ pub fn Workspace.set_default(
       }
   }
 
-  @check_idle()
-  location = locate(@stacks, id)
+  location = @locate_ordinary(id)
   owner = location.follow(@stacks)
-  if owner.id != id { fail :is_default(id) }
   owner.check_default(part, default)
 
   old_id = owner.default_in(part)?.id
@@ -307,6 +299,14 @@ pub fn Workspace.scene(self) -> Scene {
 
 fn Workspace.check_idle(self) fails Problem {
   if @is_dragging() { fail :drag_in_progress }
+}
+
+// Finds the block that a call is about to change. It refuses a default, and any call during a drag.
+fn Workspace.locate_ordinary(self, id: BlockId) -> Location fails Problem {
+  @check_idle()
+  location = locate(@stacks, id)
+  if location.follow(@stacks).id != id { fail :is_default(id) }
+  location
 }
 
 // Returns the ids as a set, if none is repeated or already used.

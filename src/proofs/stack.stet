@@ -28,10 +28,7 @@ proof fn owner_exists(stacks: [Stack], id: BlockId) {
 pub proof fn found_is_owner(stacks: [Stack], location: Location, id: BlockId) {
   require location.block(stacks) is some(block) and block.owns(id)
   require copies_on(stacks, :with_id(id)) <= 1
-  claim location.block(stacks) == owner_of(stacks, id)
-  claim location.block(stacks) is some(block) and Pattern.with_id(id).matches(block) == 1
-  claim location.block(stacks) is some(block)
-    and copies(stacks[location.stack].blocks, :with_id(block.id)) > 0
+  claim location.finds(stacks, id)
 
   found = location.block(stacks) else never
   blocks = stacks[location.stack].blocks
