@@ -56,10 +56,10 @@ pub spec fn Drag.is_spread_by(self, margin: Int) -> Bool { are_apart(@targets, m
 // leaves out a click, and targets that found no room.
 pub spec fn Drag.previews_what_lines_up(self, before: Drag) -> Bool {
   if @preview.stage is :click { return true }
-  if before.preview.target is some(was) and not before.targets[was].has_room { return true }
+  if before.preview.target is some(was) and before.targets[was].room is not :found { return true }
 
   every i, target in @targets {
-    if target.has_room and target.point == @corner { @preview.target == i }
+    if target.room is :found and target.point == @corner { @preview.target == i }
   }
 }
 

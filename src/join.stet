@@ -79,7 +79,7 @@ pub fn join(
 
   connection = target.connection
   location = locate(stacks, connection.block()) catch _ { panic("a target is on a resting block") }
-  proof target_has_room(stacks, held, connection, location)
+  proof fits_at_target(stacks, held, connection, location)
   site = connection.entry(location.site)
 
   joined = stacks.remove(location.stack)
@@ -123,7 +123,7 @@ fn reattach(edit held: List<Block>, edit loose: List<Block>, connection: Connect
   home = try new_home(held, first.shape.form, connection)
 
   site = find(held, home.block()) else panic("a new home is on a held block")
-  proof home_has_room(held, home, site, first.shape.form)
+  proof fits_at_home(held, home, site, first.shape.form)
   graft(edit held, home.entry(site).path, replace(edit loose, []))
   Displaced { block: id, fate: :reattached(home) }
 }

@@ -64,7 +64,8 @@ fn choose(
   kept = current else return nearest?.target
 
   // An origin may be right on top of another target, which mustn't be hidden by it.
-  is_on_a_target = nearest is some(found) and found.squared == 0 and targets[found.target].has_room
+  is_on_a_target =
+    nearest is some(rival) and rival.squared == 0 and targets[rival.target].room is :found
   stays = is_near_enough(targets[kept].point, corner, nearest, reach, margin)
     or (origin is some(point)
       and not is_on_a_target
@@ -76,8 +77,8 @@ fn choose(
 // A target's position among the targets, and how far it is from the held blocks.
 data Nearest { target: Size, squared: Squared }
 
-// Finds the nearest target in reach. Of two that are equally near, one that has room wins, or else
-// the later.
+// Finds the nearest target in reach. Of two that are equally near, one that found room wins, or
+// else the later.
 fn find_nearest(targets: [Target], corner: Point, reach: Length) -> Nearest? {
   claim is_nearest_in_reach(targets, result?.target, corner, reach)
   claim if result is some(found) {
@@ -88,7 +89,7 @@ fn find_nearest(targets: [Target], corner: Point, reach: Length) -> Nearest? {
   for i, target in targets {
     squared = squared_distance_within(target.point, corner, reach) else continue
     if nearest is some(best) {
-      loses_tie = targets[best.target].has_room and not target.has_room
+      loses_tie = targets[best.target].room is :found and target.room is not :found
       if best.squared < squared or (best.squared == squared and loses_tie) { continue }
     }
 
@@ -176,11 +177,11 @@ spec fn is_unbeaten(
 
 spec fn lines_up(targets: [Target], corner: Point) -> Bool {
   any target in targets {
-    target.has_room and squared_distance(target.point, corner) == 0
+    target.room is :found and squared_distance(target.point, corner) == 0
   }
 }
 
-// No target is nearer than the chosen one, and none that has room loses a tie to one that hasn't.
+// No target is nearer than the chosen one, and none that found room loses a tie to one that didn't.
 // There's no choice just when no target is in reach.
 spec fn is_nearest_in_reach(targets: [Target], chosen: Size?, corner: Point, reach: Int) -> Bool {
   i = chosen
@@ -190,7 +191,7 @@ spec fn is_nearest_in_reach(targets: [Target], chosen: Size?, corner: Point, rea
   least = squared_distance(nearest.point, corner)
   least <= reach * reach and every other in targets {
     least <= squared_distance(other.point, corner)
-      and if other.has_room and not nearest.has_room {
+      and if other.room is :found and nearest.room is not :found {
         least < squared_distance(other.point, corner)
       }
   }

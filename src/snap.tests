@@ -1,7 +1,7 @@
 import /tests/kit { at }
 
 fn targets_at(points: [Point]) -> List<Target> {
-  points.map(point => Target { connection: :below(0), stack: 0, point })
+  points.map(point => Target { connection: :below(0), stack: 0, point, room: :not_found })
 }
 
 test "the nearest target in reach is chosen, and reach is a circle" {
@@ -15,7 +15,7 @@ test "the nearest target in reach is chosen, and reach is a circle" {
 
 test "a target with no room loses a tie to one that has room, but wins if it's nearer" {
   var targets = targets_at([at(0, 0), at(20, 0)])
-  targets[0].has_room = true
+  targets[0].room = :found
   expect choose(targets, at(10, 0), none, 30, 4) == 0
   expect choose(targets, at(11, 0), none, 30, 4) == 1
 }

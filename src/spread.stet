@@ -6,11 +6,11 @@ part proofs/spread
 import ./geometry { Length, Point, is_within, squared_distance }
 import ./target { Target }
 
-// Says whether the targets that have room are all more than `margin` from one another.
+// Says whether the targets that found room are all more than `margin` from one another.
 pub spec fn are_apart(targets: [Target], margin: Int) -> Bool {
   every i, a in targets {
     every j, b in targets {
-      if i != j and a.has_room and b.has_room {
+      if i != j and a.room is :found and b.room is :found {
         squared_distance(a.point, b.point) > margin * margin
       }
     }
@@ -18,29 +18,32 @@ pub spec fn are_apart(targets: [Target], margin: Int) -> Bool {
 }
 
 // Says whether only the point has changed, by whole strides to the right, and at most `reach`.
-spec fn has_only_shifted(target: Target, before: Target, reach: Int, margin: Int) -> Bool {
-  target == Target { ..before, point: target.point, has_room: target.has_room }
+spec fn has_only_shifted(target: Target, before: Target, reach: Int, margin: Length) -> Bool {
+  target == Target { ..before, point: target.point, room: target.room }
     and is_in_step(target.point, before.point, margin)
-    and target.point.x - before.point.x <= if target.has_room { reach } else { 0 }
+    and target.point.x - before.point.x <= if target.room is :found { reach } else { 0 }
 }
 
 // Says whether `point` is a whole number of strides to the right of `start`.
-spec fn is_in_step(point: Point, start: Point, margin: Int) -> Bool {
+spec fn is_in_step(point: Point, start: Point, margin: Length) -> Bool {
   point.y == start.y and point.x >= start.x and lane(point.x, margin) == lane(start.x, margin)
 }
 
-spec fn lane(x: Int, margin: Int) -> Int { x.floor_mod(max(2 * margin + 1, 1)) }
+// How far `x` is past a multiple of the stride, which is twice the margin plus one. A target only
+// moves by whole strides, so it stays in its lane.
+spec fn lane(x: Int, margin: Length) -> Int { x.floor_mod(2 * margin + 1) }
 
 // Says whether a target that began at `start` passed over this point, or gave up having tried it.
-spec fn was_passed(point: Point, target: Target, start: Point, reach: Int, margin: Int) -> Bool {
+spec fn was_passed(point: Point, target: Target, start: Point, reach: Int, margin: Length) -> Bool {
   is_in_step(point, start, margin)
-    and if target.has_room { point.x < target.point.x } else { point.x <= start.x + reach }
+    and if target.room is :found { point.x < target.point.x } else { point.x <= start.x + reach }
 }
 
 // Gives the targets their points in turn. One that's within `margin` of a point already given moves
 // right, but no farther than `reach`. If that finds no room, it stays where it was.
 pub fn spread(edit targets: List<Target>, reach: Length, margin: Length) {
-  proved require every target in targets { not target.has_room }
+  proved require every target in targets { target.room is :not_sought }
+  claim every target in targets { target.room is :found | :not_found }
   claim are_apart(targets, margin)
   claim targets.size == (old targets).size
     and every i, target in targets { has_only_shifted(target, (old targets)[i], reach, margin) }
@@ -50,7 +53,7 @@ pub fn spread(edit targets: List<Target>, reach: Length, margin: Length) {
     every point: Point {
       if was_passed(point, target, (old targets)[i].point, reach, margin) {
         any other in targets {
-          other.has_room and squared_distance(other.point, point) <= margin * margin
+          other.room is :found and squared_distance(other.point, point) <= margin * margin
         }
       }
     }
@@ -63,12 +66,14 @@ pub fn spread(edit targets: List<Target>, reach: Length, margin: Length) {
     invariant targets.size == (old targets).size
       and every j, target in targets { has_only_shifted(target, (old targets)[j], reach, margin) }
     invariant every j, target in targets {
-      if target.has_room { given.has(target.point) and turns[..done].has(j) }
+      if target.room is :found { given.has(target.point) and turns[..done].has(j) }
     }
+
+    invariant every j in turns[..done] { targets[j].room is not :not_sought }
 
     invariant every point: Point {
       if given.has(point) {
-        any target in targets { target.has_room and target.point == point }
+        any target in targets { target.room is :found and target.point == point }
       }
     }
 
@@ -80,15 +85,19 @@ pub fn spread(edit targets: List<Target>, reach: Length, margin: Length) {
       }
     }
 
-    point = given.find_room(targets[i].point, reach) else continue
+    point = given.find_room(targets[i].point, reach) else {
+      targets[i].room = :not_found
+      continue
+    }
+
     spec before = targets
-    prove not before[i].has_room
+    prove before[i].room is not :found
 
     given.add(point)
     targets[i].point = point
-    targets[i].has_room = true
+    targets[i].room = :found
     prove every j, target in before {
-      if target.has_room { targets[j] == target }
+      if target.room is :found { targets[j] == target }
     }
   }
 }

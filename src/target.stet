@@ -17,13 +17,18 @@ pub data Target {
   // Where the held blocks' top left corner is when they line up with the connection exactly.
   point: Point,
 
-  // `spread` has given it that point, so no other target with room is within the switch margin.
-  has_room: Bool = false,
+  room: Room = :not_sought,
 
   // Where the joined stack's corner moves to, if the held blocks go on top of it or around it. That
   // keeps the blocks that were already there still.
   new_corner: Point? = none,
 }
+
+// How `spread` got on when it looked for a point of the target's own.
+pub type Room =
+  | not_sought  // The target hasn't had its turn yet.
+  | found       // No other target that found room is within the switch margin of its point.
+  | not_found   // Every point in reach was crowded, so it kept the one where it lines up.
 
 // Only blocks that go on top of a stack, or around it, may move its corner.
 pub spec fn Target.is_valid(self) -> Bool {
@@ -77,7 +82,7 @@ pub spec fn offers(targets: [Target], connection: Connection) -> Bool {
 pub fn find_targets(stacks: [Stack], held: [Block], style: Style) -> List<Target> {
   require not held.is_empty()
   proved require is_chain(held)
-  claim every target in result { target.is_valid() and not target.has_room }
+  claim every target in result { target.is_valid() and target.room is :not_sought }
 
   // Every connection that fits is offered, and no other.
   claim every connection: Connection {
@@ -109,8 +114,8 @@ fn add_targets(
   starts_stack: Bool,
   plug: Plug,
 ) {
-  proved require every target in targets { target.is_valid() and not target.has_room }
-  claim every target in targets { target.is_valid() and not target.has_room }
+  proved require every target in targets { target.is_valid() and target.room is :not_sought }
+  claim every target in targets { target.is_valid() and target.room is :not_sought }
   claim every held: List<Block> {
     if plug.describes(held) and is_chain(held) {
       every connection: Connection {

@@ -3,7 +3,7 @@
 part of join
 
 // A command may go below a block that joins below, and in the place of one that joins above.
-proof fn room_beside(blocks: [Block], path: [Step], index: Int, form: Form, holder: Part?) {
+proof fn fits_beside(blocks: [Block], path: [Step], index: Int, form: Form, holder: Part?) {
   require 0 <= index < list_at(blocks, path).size and form.joins_above()
   require is_chain(blocks) and if holder is some(part) { may_hold(part, blocks) }
 
@@ -14,12 +14,12 @@ proof fn room_beside(blocks: [Block], path: [Step], index: Int, form: Form, hold
 
   if path is [step, ..] {
     block = blocks[step.block]
-    room_beside(block.contents[step.part], path[1..], index, form, block.shape.parts[step.part])
+    fits_beside(block.contents[step.part], path[1..], index, form, block.shape.parts[step.part])
   }
 }
 
 // A block may go at the start of a part that admits it.
-proof fn room_inside(blocks: [Block], path: [Step], last: Step, form: Form, holder: Part?) {
+proof fn fits_inside(blocks: [Block], path: [Step], last: Step, form: Form, holder: Part?) {
   require last.block < list_at(blocks, path).size
 
   spec found = list_at(blocks, path)[last.block]
@@ -31,12 +31,12 @@ proof fn room_inside(blocks: [Block], path: [Step], last: Step, form: Form, hold
 
   if path is [step, ..] {
     block = blocks[step.block]
-    room_inside(block.contents[step.part], path[1..], last, form, block.shape.parts[step.part])
+    fits_inside(block.contents[step.part], path[1..], last, form, block.shape.parts[step.part])
   }
 }
 
 // The held blocks fit at the site that an open connection leads to.
-proof fn target_has_room(
+proof fn fits_at_target(
   stacks: [Stack],
   held: [Block],
   connection: Connection,
@@ -78,14 +78,14 @@ proof fn target_has_room(
     found_at_top(blocks, path, index, 0)
   }
 
-  if form.joins_above() { room_beside(blocks, path, index, form, none) }
+  if form.joins_above() { fits_beside(blocks, path, index, form, none) }
   if connection is :inside(_, part) {
-    room_inside(blocks, path, Step { block: index, part }, form, none)
+    fits_inside(blocks, path, Step { block: index, part }, form, none)
   }
 }
 
 // A displaced block fits at the end of the list that a vacant connection leads to.
-proof fn home_has_room(held: [Block], home: Connection, site: Site, form: Form) {
+proof fn fits_at_home(held: [Block], home: Connection, site: Site, form: Form) {
   require is_vacant(home, held, form) and copies(held, :with_id(home.block())) <= 1
   require block_at(held, site) is some(found) and found.owns(home.block())
   claim if home.entry(site) returns entry {
@@ -95,7 +95,7 @@ proof fn home_has_room(held: [Block], home: Connection, site: Site, form: Form) 
   if home is :inside(_, part) {
     holder = all_blocks(held).first_where(block => is_vacant_in(home, block, form)) else never
     found_is_only_one(held, site.path, site.index, holder)
-    room_inside(held, site.path, Step { block: site.index, part }, form, none)
+    fits_inside(held, site.path, Step { block: site.index, part }, form, none)
   } else {
     found_at_top(held, site.path, site.index, held.size - 1)
   }
