@@ -15,6 +15,7 @@ pub data Target {
   stack: Size,
 
   // Where the held blocks' top left corner is when they line up with the connection exactly.
+  // `spread` may move it to the right, away from other targets.
   point: Point,
 
   room: Room = :not_sought,
@@ -107,6 +108,8 @@ pub fn find_targets(stacks: [Stack], held: [Block], style: Style) -> List<Target
   targets
 }
 
+// Adds the targets on one block. Their order decides ties, and which of them get their points
+// first.
 fn add_targets(
   edit targets: List<Target>,
   block: Placed,
@@ -127,41 +130,58 @@ fn add_targets(
     }
   }
 
-  Point { x, y } = block.bounds.corner()
+  if starts_stack { add_above(edit targets, block, stack, plug) }
+  add_around(edit targets, block, stack, starts_stack, plug)
+  add_inside(edit targets, block, stack, plug)
+  add_below(edit targets, block, stack, plug)
+}
 
-  if starts_stack and plug.last.joins_below() and block.shape.form.joins_above() {
-    point = Point { x, y: y - plug.bounds.height }
-    targets.push(Target { connection: :above(block.id), stack, point, new_corner: point })
-  }
+// The bottom of the held blocks lines up with the top of the stack that `block` starts.
+fn add_above(edit targets: List<Target>, block: Placed, stack: Size, plug: Plug) {
+  if not (plug.last.joins_below() and block.shape.form.joins_above()) { return }
 
+  point = Point { x: block.bounds.x, y: block.bounds.y - plug.bounds.height }
+  targets.push(Target { connection: :above(block.id), stack, point, new_corner: point })
+}
+
+// Each empty mouth lines up half its height below the block's corner. If the corners had to meet,
+// wrapping a loop's contents would line up at the same spot as going above that loop, and `spread`
+// would have to move it aside. This way the person chooses between them by moving up or down.
+fn add_around(
+  edit targets: List<Target>,
+  block: Placed,
+  stack: Size,
+  starts_stack: Bool,
+  plug: Plug,
+) {
   // A hat can wrap a whole stack, but can't take the place of a block that hangs from another.
   can_take_place = plug.first.joins_above() or (starts_stack and plug.first is :hat)
-  if can_take_place and block.shape.form.joins_above() {
-    spec before_wraps = targets
-    for done, (mouth, rect) in plug.empty_mouths {
-      invariant every connection: Connection {
-        offers(targets, connection)
-          == (offers(before_wraps, connection)
-            or plug.empty_mouths[..done].any(each => connection == :around(block.id, each.0)))
-      }
+  if not (can_take_place and block.shape.form.joins_above()) { return }
 
-      // The target is half a mouth lower than where the corners meet. Otherwise, wrapping a loop's
-      // contents would be at the very same point as going above that loop, and hide it.
-      corner = Point { x: x - rect.x, y: y - rect.y }
-      targets.push(Target {
-        connection: :around(block.id, mouth),
-        stack,
-        point: Point { ..corner, y: corner.y + rect.height / 2 },
-        new_corner: if starts_stack { corner } else { none },
-      })
+  for done, (mouth, rect) in plug.empty_mouths {
+    invariant every connection: Connection {
+      offers(targets, connection)
+        == (offers(old targets, connection)
+          or plug.empty_mouths[..done].any(each => connection == :around(block.id, each.0)))
     }
-  }
 
-  spec before_parts = targets
+    corner = block.bounds.corner().minus(rect.corner())
+    targets.push(Target {
+      connection: :around(block.id, mouth),
+      stack,
+      point: Point { ..corner, y: corner.y + rect.height / 2 },
+      new_corner: if starts_stack { corner } else { none },
+    })
+  }
+}
+
+// A command lines up with a mouth by its corner. A value lines up by the middle of its left edge,
+// since it needn't be as tall as the socket.
+fn add_inside(edit targets: List<Target>, block: Placed, stack: Size, plug: Plug) {
   for i, part in block.shape.parts {
     invariant every connection: Connection {
       offers(targets, connection)
-        == (offers(before_parts, connection)
+        == (offers(old targets, connection)
           or (connection is :inside(id, n)
             and id == block.id
             and n < i
@@ -170,21 +190,17 @@ fn add_targets(
 
     if not part.admits(plug.first) { continue }
 
-    // A value lines up by the middle of its left edge, since it needn't be as tall as the socket.
     rect = block.parts[i]
     rise = if part is :socket(_) { plug.bounds.height / 2 - rect.height / 2 } else { 0 }
-    targets.push(Target {
-      connection: :inside(block.id, i),
-      stack,
-      point: Point { x: rect.x, y: rect.y - rise },
-    })
+    point = Point { x: rect.x, y: rect.y - rise }
+    targets.push(Target { connection: :inside(block.id, i), stack, point })
   }
+}
 
-  if block.shape.form.joins_below() and plug.first.joins_above() {
-    targets.push(Target {
-      connection: :below(block.id),
-      stack,
-      point: Point { x, y: block.bounds.bottom() },
-    })
-  }
+// The top of the held blocks lines up with the bottom of `block`.
+fn add_below(edit targets: List<Target>, block: Placed, stack: Size, plug: Plug) {
+  if not (block.shape.form.joins_below() and plug.first.joins_above()) { return }
+
+  point = Point { x: block.bounds.x, y: block.bounds.bottom() }
+  targets.push(Target { connection: :below(block.id), stack, point })
 }
