@@ -1,7 +1,8 @@
 // The blocks that the tests play with.
 
 import snap_blocks {
-  Block, BlockId, Displaced, Extent, Form, Length, Options, Part, Point, Rect, Shape, Workspace,
+  Block, BlockId, Displaced, Extent, Form, Length, Options, Part, Point, Rect, Scene, Shape,
+  Workspace,
 }
 
 pub fn label(width: Length, height: u8 = 16) -> Part {
@@ -80,6 +81,14 @@ pub fn corner_of(space: Workspace, id: BlockId) -> Point {
   scene = space.scene()
   block = scene.block(id) else panic("there's no block {id}")
   block.bounds.corner()
+}
+
+// Returns the workspace without a block and all inside and below it, and a scene of just those
+// blocks at the origin.
+pub fn split_off(space: Workspace, id: BlockId) -> (Workspace, Scene) {
+  var rest = copy space, alone = Workspace(space.options)
+  alone.add(rest.remove(id), at(0, 0))
+  (rest, alone.scene())
 }
 
 // Lifts a block by its top left corner, so that the corner goes wherever the pointer does.

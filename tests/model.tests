@@ -1,7 +1,7 @@
 // A slow, plain version of the rules, in which each block has a link to the one that it hangs from.
 // It uses the package's types and rectangles, but none of its decisions.
 
-import snap_blocks { Block, BlockId, Connection, Options, Point, Scene, Shape, Stack }
+import snap_blocks { Block, BlockId, Connection, Options, Point, Scene, Shape, Stack, Workspace }
 
 pub type Link = loose | under(BlockId) | in_part(BlockId, Int)
 
@@ -83,14 +83,15 @@ pub fn Model.everything_fits(self) -> Bool {
   @links.all((id, link) => @fits(id, link)) and @defaults.all((id, link) => @fits(id, link))
 }
 
-// Detaches a block, and returns the connection that it had.
-pub fn Model.lift(edit self, held: BlockId) -> Connection? {
-  match replace(edit @links[held], :loose) {
+pub fn Model.connection_of(self, held: BlockId) -> Connection? {
+  match @links[held] {
     :loose => none
     :under(id) => :below(id)
     :in_part(id, part) => :inside(id, part)
   }
 }
+
+pub fn Model.lift(edit self, held: BlockId) { @links[held] = :loose }
 
 // Returns each connection that the held block fits, in drawing order, and where its corner would
 // line up if there were no others. `resting` is a scene of the other blocks, and `lifted` one of
@@ -136,7 +137,7 @@ pub fn Model.offers(self, held: BlockId, resting: Scene, lifted: Scene) -> Map<C
 }
 
 // Returns the point that each of the offers is given, leaving out those that find no room.
-pub fn Model.give_points(
+fn Model.give_points(
   self,
   offers: Map<Connection, Point>,
   resting: [Stack],
@@ -167,6 +168,75 @@ pub fn Model.give_points(
 }
 
 pub fn distance(a: Point, b: Point) -> F64 { F64((a.x - b.x).pow(2) + (a.y - b.y).pow(2)).sqrt() }
+
+pub data ModelDrag {
+  held: BlockId,
+  options: Options,
+
+  // Each connection's point, in drawing order, and the points of just those that found room.
+  points: Map<Connection, Point>,
+  given: Map<Connection, Point>,
+
+  // Where the held block's corner was at first, and where it is now.
+  began: Point,
+  corner: Point,
+
+  previewed: Connection?,
+  has_left_margin: Bool = false,
+  has_preview_changed: Bool = false,
+}
+
+// Lifts a block whose corner is at `began`. `rest` has the other blocks, and `lifted` is a scene of
+// the held ones at the origin.
+pub fn Model.start_drag(
+  edit self,
+  held: BlockId,
+  began: Point,
+  rest: Workspace,
+  lifted: Scene,
+) -> ModelDrag {
+  previewed = @connection_of(held)
+  @lift(held)
+
+  var points = @offers(held, rest.scene(), lifted)
+  given = @give_points(points, rest.stacks, rest.options)
+  for offer, point in given { points[offer] = point }
+  ModelDrag { held, options: rest.options, points, given, began, corner: began, previewed }
+}
+
+pub fn ModelDrag.move_to(edit self, corner: Point) {
+  @corner = corner
+  if distance(@began, corner) > F64(@options.switch_margin) { @has_left_margin = true }
+  if not @has_left_margin { return }
+
+  if @previewed is some(current) {
+    if @is_good_enough(@points[current]) { return }
+
+    lines_up = @given.values().has(corner)
+    if not @has_preview_changed and not lines_up and @is_good_enough(@began) { return }
+  }
+
+  next = @nearest()
+  if next != @previewed { @has_preview_changed = true }
+  @previewed = next
+}
+
+// Says whether a point is in reach, with no connection clearly closer.
+fn ModelDrag.is_good_enough(self, point: Point) -> Bool {
+  away = distance(point, @corner)
+  away <= F64(@options.reach)
+    and @points.all((_, other) => away <= distance(other, @corner) + F64(@options.switch_margin))
+}
+
+// Returns the nearest connection in reach. A tie goes to the last that found room, or else the
+// last.
+fn ModelDrag.nearest(self) -> Connection? {
+  least = try @points.values().map(point => distance(point, @corner)).min_by(each => each)
+  if least > F64(@options.reach) { return none }
+
+  tied = @points.keys().filter(offer => distance(@points[offer], @corner) == least)
+  tied.last_where(offer => @given.has(offer)) else tied[tied.size - 1]
+}
 
 // Joins the held block, and returns the one that it displaces.
 pub fn Model.join(edit self, held: BlockId, connection: Connection) -> BlockId? {

@@ -2,7 +2,7 @@
 // without the held blocks, and `after` is the workspace once they've been dropped.
 
 import snap_blocks { Block, BlockId, Bumped, Dropped, Rect, Workspace }
-import ./kit { at, corner_of, rect }
+import ./kit { at, corner_of, rect, split_off }
 
 fn contains(blocks: [Block], id: BlockId) -> Bool {
   blocks.any(block => block.id == id or block.contents.any(inside => contains(inside, id)))
@@ -31,11 +31,10 @@ pub fn check_bump(rest: Workspace, after: Workspace, bumped: BlockId, is_crowded
   expect is_crowded or is_front_stack_clear(after)
 
   origin = corner_of(rest, bumped)
-  var others = copy after, alone = Workspace(after.options)
-  alone.add(others.remove(bumped), at(0, 0))
+  (others, alone) = split_off(after, bumped)
 
   var width = 0, height = 0
-  for block in alone.scene().blocks {
+  for block in alone.blocks {
     width = max(width, block.bounds.right())
     height = max(height, block.bounds.bottom())
   }

@@ -2,13 +2,14 @@
 
 import random
 import snap_blocks {
-  Block, BlockId, Connection, Dropped, Extent, Options, Part, Point, Scene, Style, Workspace,
+  Block, BlockId, Connection, Displaced, Dropped, Extent, Options, Part, Point, Scene, Style,
+  Workspace,
 }
 import ./kit {
   at, corner_of, forever, grab, if_else, label, make, move, number, plus, repeat, say, socket,
-  start, step, stop, truth,
+  split_off, start, step, stop, truth,
 }
-import ./model { Model, distance, model_of }
+import ./model { Model, ModelDrag, distance, model_of }
 import ./placement { check_bump, check_stacks, check_taken_out }
 
 const block_count = 20
@@ -92,101 +93,75 @@ fn piled_scripts(edit rng: random.Rng, options: Options) -> Workspace {
   space
 }
 
-// Says whether a preview that's this far away is in reach, with nothing clearly closer.
-fn is_kept(away: F64, distances: Map<Connection, F64>, options: Options) -> Bool {
-  away <= F64(options.reach)
-    and distances.all((_, other) => away <= other + F64(options.switch_margin))
-}
-
-fn check_preview(
-  distances: Map<Connection, F64>,
-  given: Map<Connection, Point>,
-  before: Connection?,
-  after: Connection?,
-  options: Options,
-) {
-  nearest = distances.values().min_by(each => each) else F64.infinity()
-  if nearest > F64(options.reach) {
-    expect after is none
-  } else if before is some(kept) and is_kept(distances[kept], distances, options) {
-    expect after == kept
-  } else {
-    tied = distances.keys().filter(offer => distances[offer] == nearest)
-    expect after == (tied.last_where(offer => given.has(offer)) else tied[tied.size - 1])
-  }
-}
-
 // Drags one block past a few connections and drops it.
 fn drag_at_random(edit space: Workspace, edit rng: random.Rng) -> Dropped {
   var model = model_of(space.stacks)
-  pressed = rng.choice(model.shapes.keys().filter(id => not model.is_hidden(id)))
-    else panic("there are blocks")
+  pressed = random_showing(model, edit rng)
   held = model.owner(pressed)
-  var rest = copy space, lifted = Workspace(space.options)
-  lifted.add(rest.remove(held), at(0, 0))
+  (rest, lifted) = split_off(space, held)
 
-  var corner = corner_of(space, held)
-  var previewed = model.lift(held)
-  var origin = previewed.map(_ => corner), has_left = false
-  began = corner
-  var offers = model.offers(held, rest.scene(), lifted.scene())
-  given = model.give_points(offers, rest.stacks, space.options)
-  for offer, point in given { offers[offer] = point }
-
-  space.start_drag(pressed, corner)
+  var drag = model.start_drag(held, corner_of(space, held), rest, lifted)
+  space.start_drag(pressed, drag.began)
   for _ in 0..rng.below(6) {
-    aim = if rng.chance(0.5) {
-      rng.choice(offers.values()) else corner
-    } else if rng.chance(0.3) {
-      began
-    } else {
-      corner
-    }
-
-    miss = at(rng.between(-20, 20), rng.between(-20, 20))
-    corner = if rng.chance(0.2) { aim } else { aim.plus(miss) }
-
-    next = space.drag_to(corner)
-    distances = Map.of(offers.keys(), offer => (offer, distance(offers[offer], corner)))
-    if distance(began, corner) > F64(space.options.switch_margin) { has_left = true }
-    if not has_left {
-      expect next == previewed
-    } else if origin is some(point)
-        and is_kept(distance(point, corner), distances, space.options)
-        and not given.values().has(corner) {
-      expect next == previewed
-    } else {
-      check_preview(distances, given, previewed, next, space.options)
-    }
-
-    if next != previewed { origin = none }
-    previewed = next
+    drag.move_to(random_move(drag, edit rng))
+    expect space.drag_to(drag.corner) == drag.previewed
   }
 
+  drop_and_check(edit space, edit model, drag, rest)
+}
+
+// Chooses a block or a default that can be pressed.
+fn random_showing(model: Model, edit rng: random.Rng) -> BlockId {
+  rng.choice(model.shapes.keys().filter(id => not model.is_hidden(id)))
+    else panic("there are blocks")
+}
+
+// Aims at a connection, at where the drag began or at where it is now, and usually misses a little.
+fn random_move(drag: ModelDrag, edit rng: random.Rng) -> Point {
+  aim = if rng.chance(0.5) {
+    rng.choice(drag.points.values()) else drag.corner
+  } else if rng.chance(0.3) {
+    drag.began
+  } else {
+    drag.corner
+  }
+
+  miss = at(rng.between(-20, 20), rng.between(-20, 20))
+  if rng.chance(0.2) { aim } else { aim.plus(miss) }
+}
+
+// Drops the held blocks on the workspace and in the model. `rest` is the workspace without them.
+fn drop_and_check(
+  edit space: Workspace,
+  edit model: Model,
+  drag: ModelDrag,
+  rest: Workspace,
+) -> Dropped {
   shown = space.scene()
   dropped = space.drop()
-  displaced = if previewed is some(connection) { model.join(held, connection) } else { none }
+  displaced = if drag.previewed is some(joined) { model.join(drag.held, joined) } else { none }
 
-  expect dropped.connection == previewed and dropped.displaced?.block == displaced
+  expect dropped.connection == drag.previewed and dropped.displaced?.block == displaced
   expect model_of(space.stacks) == model and model.everything_fits()
-  expect previewed is not none or corner_of(space, held) == corner
+  expect drag.previewed is not none or corner_of(space, drag.held) == drag.corner
   check_as_shown(shown, space.scene(), dropped)
-  check_stacks(rest, space, held, dropped)
+  check_stacks(rest, space, drag.held, dropped)
   check_defaults(space.scene(), model)
+  if dropped.displaced is some(other) { check_fate(rest, space, model, other) }
+  dropped
+}
 
-  if dropped.displaced is some(other) {
-    match other.fate {
-      :reattached(home) => expect model.lift(other.block) == home and not other.is_crowded
-      :bumped(point) => {
-        expect corner_of(space, other.block) == point
-        slide = point.minus(corner_of(rest, other.block))
-        expect 0 <= slide.x <= space.options.bump_range and 0 <= slide.y <= space.options.bump_range
-        check_bump(rest, space, other.block, other.is_crowded)
-      }
+// A displaced block is where its fate says.
+fn check_fate(rest: Workspace, after: Workspace, model: Model, other: Displaced) {
+  match other.fate {
+    :reattached(home) => expect model.connection_of(other.block) == home and not other.is_crowded
+    :bumped(point) => {
+      expect corner_of(after, other.block) == point
+      slide = point.minus(corner_of(rest, other.block))
+      expect 0 <= slide.x <= after.options.bump_range and 0 <= slide.y <= after.options.bump_range
+      check_bump(rest, after, other.block, other.is_crowded)
     }
   }
-
-  dropped
 }
 
 fn check_as_shown(shown: Scene, after: Scene, dropped: Dropped) {
@@ -405,8 +380,7 @@ test "a click on any block changes no connection, however the hand shakes" (
   margin = Int(switch_margin)
 
   for _ in 0..20 {
-    pressed = rng.choice(before.shapes.keys().filter(id => not before.is_hidden(id)))
-      else panic("there are blocks")
+    pressed = random_showing(before, edit rng)
     pointer = at(rng.below(400), rng.below(400))
     space.start_drag(pressed, pointer)
     for _ in 0..rng.below(5) {
@@ -443,12 +417,11 @@ test "with reach to spare, each connection that fits has a point that previews i
   var space = piled_scripts(edit rng, Options { reach: 2000, switch_margin: margin })
   var model = model_of(space.stacks)
   held = rng.choice(model.links.keys()) else panic("there are blocks")
-  var rest = copy space, lifted = Workspace(space.options)
-  lifted.add(rest.remove(held), at(0, 0))
-  _ = model.lift(held)
+  (rest, lifted) = split_off(space, held)
+  model.lift(held)
 
   grab(edit space, held)
-  for connection, point in model.offers(held, rest.scene(), lifted.scene()) {
+  for connection, point in model.offers(held, rest.scene(), lifted) {
     var is_reached = false
     for x in point.x..=point.x + space.options.reach {
       aim = at(x, point.y)
