@@ -1,7 +1,10 @@
 // A drag that stays within the switch margin of where it began is only a click.
 
+import random
 import snap_blocks { Bumped, Dropped, Options, Workspace }
+import ./generators { random_showing, scattered_scripts }
 import ./kit { at, choice, grab, outlines, step, workspace_of }
+import ./model { distance, model_of }
 
 // Returns a workspace on which an "else" branch, 3, has been bumped to just below a script, and
 // then lifted.
@@ -36,4 +39,28 @@ test "a click doesn't pull a block off, even if the reach is less than the margi
   expect space.drag_to(at(6, 40)) == :below(1)
   expect space.drag_to(at(7, 40)) is none
   expect space.drag_to(at(6, 40)) is none
+}
+
+test "a click on any block changes no connection, however the hand shakes" (
+  seed: u64,
+  reach: u8,
+  switch_margin: u8,
+) {
+  var rng = random.new(seed)
+  var space = scattered_scripts(edit rng, Options { reach, switch_margin })
+  before = model_of(space.stacks)
+  margin = Int(switch_margin)
+
+  for _ in 0..20 {
+    pressed = random_showing(before, edit rng)
+    pointer = at(rng.below(400), rng.below(400))
+    space.start_drag(pressed, pointer)
+    for _ in 0..rng.below(5) {
+      shake = at(rng.between(-margin, margin), rng.between(-margin, margin))
+      if distance(shake, at(0, 0)) <= F64(margin) { space.drag_to(pointer.plus(shake)) }
+    }
+
+    space.drop()
+    expect model_of(space.stacks) == before
+  }
 }

@@ -1,12 +1,15 @@
 // Connections that would line up at the same spot get points of their own.
 
+import random
 import snap_blocks {
   Block, BlockId, Connection, Displaced, Dropped, Options, Point, Style, Workspace,
 }
+import ./generators { piled_scripts }
 import ./kit {
-  at, choice, corner_of, grab, label, make, move, number, outlines, plus, repeat, socket, step,
-  workspace_of,
+  at, choice, corner_of, grab, label, make, move, number, outlines, plus, repeat, socket, split_off,
+  step, workspace_of,
 }
+import ./model { model_of }
 
 const far_away = Point { x: -5000, y: -5000 }
 
@@ -148,4 +151,45 @@ test "a block's own mouth wins a tie with wrapping that block" {
   var space = dragging(repeat(9), [([repeat(1)], at(0, 0))], Options { reach: 50 })
   expect preview_from_afar(edit space, at(0, 5)) == :around(1, 1)
   expect preview_from_afar(edit space, at(0, 6)) == :inside(1, 1)
+}
+
+// Says whether moving to `aim` previews this connection, after coming from each of those points.
+fn always_previews(
+  edit space: Workspace,
+  connection: Connection,
+  aim: Point,
+  from: [Point],
+) -> Bool {
+  for point in from {
+    space.drag_to(point)
+    if space.drag_to(aim) != connection { return false }
+  }
+
+  true
+}
+
+test "with reach to spare, each connection that fits has a point that previews it from any side" (
+  seed: u64,
+  switch_margin: u8,
+) {
+  var rng = random.new(seed)
+  margin = switch_margin % 8
+  var space = piled_scripts(edit rng, Options { reach: 2000, switch_margin: margin })
+  var model = model_of(space.stacks)
+  held = rng.choice(model.links.keys()) else panic("there are blocks")
+  (rest, lifted) = split_off(space, held)
+  model.lift(held)
+
+  grab(edit space, held)
+  for connection, point in model.offers(held, rest.scene(), lifted) {
+    var is_reached = false
+    for x in point.x..=point.x + space.options.reach {
+      aim = at(x, point.y)
+      from = [at(-5000, 0), at(-9, 0), at(9, 0), at(0, -9), at(0, 9)].map(side => aim.plus(side))
+      is_reached = always_previews(edit space, connection, aim, from)
+      if is_reached { break }
+    }
+
+    expect is_reached
+  }
 }

@@ -1,8 +1,10 @@
-// Plain checks of where a call leaves each stack. For a drop, `rest` is the workspace as it was
-// without the held blocks, and `after` is the workspace once they've been dropped.
+// What the random sessions check after a call: where it left each stack, and what's drawn. For a
+// drop, `rest` is the workspace as it was without the held blocks, and `after` is the workspace
+// once they've been dropped.
 
-import snap_blocks { Block, BlockId, Bumped, Dropped, Rect, Workspace }
+import snap_blocks { Block, BlockId, Bumped, Displaced, Dropped, Rect, Scene, Workspace }
 import ./kit { at, corner_of, rect, split_off }
+import ./model { Model }
 
 fn contains(blocks: [Block], id: BlockId) -> Bool {
   blocks.any(block => block.id == id or block.contents.any(inside => contains(inside, id)))
@@ -26,8 +28,21 @@ pub fn check_stacks(rest: Workspace, after: Workspace, held: BlockId, dropped: D
   expect contains(after.stacks[untouched.size].blocks, held)
 }
 
+// A displaced block is where its fate says.
+pub fn check_fate(rest: Workspace, after: Workspace, model: Model, other: Displaced) {
+  match other.fate {
+    :reattached(home) => expect model.connection_of(other.block) == home and not other.is_crowded
+    :bumped(point) => {
+      expect corner_of(after, other.block) == point
+      slide = point.minus(corner_of(rest, other.block))
+      expect 0 <= slide.x <= after.options.bump_range and 0 <= slide.y <= after.options.bump_range
+      check_bump(rest, after, other.block, other.is_crowded)
+    }
+  }
+}
+
 // Finds where the bumped stack belongs, and whether it's crowded, by trying every distance in turn.
-pub fn check_bump(rest: Workspace, after: Workspace, bumped: BlockId, is_crowded: Bool) {
+fn check_bump(rest: Workspace, after: Workspace, bumped: BlockId, is_crowded: Bool) {
   expect is_crowded or is_front_stack_clear(after)
 
   origin = corner_of(rest, bumped)
@@ -88,4 +103,28 @@ pub fn check_taken_out(before: Workspace, after: Workspace, id: BlockId, bumped:
   source = others.remove(index)
   if remaining.size > others.size { expect remaining.remove(index).at == source.at }
   expect remaining == others
+}
+
+// A drop does just what the scene before it showed.
+pub fn check_as_shown(shown: Scene, after: Scene, dropped: Dropped) {
+  expect shown.marker?.connection == dropped.connection
+  expect shown.marker?.displaced == dropped.displaced
+
+  promised = shown.blocks.filter(block => shown.marker is none or block.role is not :held)
+  expect promised.map(block => (block.id, block.bounds, block.is_default))
+    == after.blocks.map(block => (block.id, block.bounds, block.is_default))
+}
+
+// Everything is drawn once but the hidden defaults, and a showing default fills its socket.
+pub fn check_defaults(scene: Scene, model: Model) {
+  expect scene.blocks.map(block => block.id).sorted()
+    == model.shapes.keys().filter(id => not model.is_hidden(id)).sorted()
+
+  for block in scene.blocks {
+    expect block.is_default == model.defaults.has(block.id)
+    expect block.shape.parts == model.shapes[block.id].parts
+    if model.defaults.get(block.id) is some(:in_part(owner, part)) {
+      expect scene.block(owner)?.parts[part] == block.bounds
+    }
+  }
 }
