@@ -5,7 +5,7 @@ import ./shape { Form }
 fn at_origin(blocks: [Block]) -> List<Placed> { lay_out(blocks, Point { x: 0, y: 0 }, Style {}) }
 
 test "a stack's blocks follow each other down from its corner" {
-  placed = lay_out([step(1), move(2)], Point { x: 100, y: -10 }, Style {})
+  placed = lay_out([step(1, 60), move(2)], Point { x: 100, y: -10 }, Style {})
   expect placed.map(block => block.bounds) == [rect(100, -10, 76, 40), rect(100, 30, 94, 40)]
   expect placed[1].parts == [rect(108, 42, 40, 16), rect(154, 38, 32, 24)]
 }
@@ -22,7 +22,7 @@ test "a row grows around its values, and centers its parts" {
 test "a mouth grows around its stack, which may stick out past the rows" {
   expect at_origin([repeat(1)])[0].bounds == rect(0, 0, 76, 80)
 
-  placed = at_origin([repeat(1).holding(1, [step(2), move(3)]), step(4)])
+  placed = at_origin([repeat(1).holding(1, [step(2, 60), move(3)]), step(4, 60)])
   expect placed.map(block => block.bounds)
     == [rect(0, 0, 110, 136), rect(16, 40, 76, 40), rect(16, 80, 94, 40), rect(0, 136, 76, 40)]
   expect placed[0].body == [rect(0, 0, 76, 40), rect(0, 120, 76, 16), rect(0, 40, 16, 80)]

@@ -9,7 +9,7 @@ import ./model { distance, model_of }
 // Returns a workspace on which an "else" branch, 3, has been bumped to just below a script, and
 // then lifted.
 fn holding_a_leftover() -> Workspace {
-  var space = workspace_of([[choice(1, [step(2, 40)], [step(3, 40)]), step(4, 40), step(5, 40)]])
+  var space = workspace_of([[choice(1, [step(2)], [step(3)]), step(4), step(5)]])
   expect space.take_out(1).bumped == [Bumped { block: 3, at: at(16, 136), is_crowded: false }]
 
   grab(edit space, 3)

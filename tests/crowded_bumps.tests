@@ -20,7 +20,7 @@ test "the marker and the drop say whether a bump is crowded" {
 
 test "taking out says whether a leftover is crowded" {
   (width, corner, is_crowded) = each((494, at(32, 136), true), (40, at(72, 120), false))
-  var space = workspace_of([[choice(1, [step(2, 40)], [step(3, 40)])] + steps(12, width)])
+  var space = workspace_of([[choice(1, [step(2)], [step(3)])] + steps(12, width)])
   expect space.take_out(1).bumped == [Bumped { block: 3, at: corner, is_crowded }]
 }
 

@@ -41,8 +41,8 @@ test "the trees don't change during a drag, or when it's canceled" {
 }
 
 test "a copy that's made during a drag goes on by itself" {
-  var space = workspace_of([[step(1, 40)]])
-  space.add([step(9, 40)], at(300, 0))
+  var space = workspace_of([[step(1)]])
+  space.add([step(9)], at(300, 0))
   grab(edit space, 9)
   space.drag_to(at(0, 40))
 
@@ -57,7 +57,7 @@ test "a copy that's made during a drag goes on by itself" {
 }
 
 test "canceling with no drag does nothing, and canceled blocks can be thrown away" {
-  var space = workspace_of([[step(1, 40), step(2, 40), step(3, 40)]])
+  var space = workspace_of([[step(1), step(2), step(3)]])
   before = space
   space.cancel_drag()
   expect space.stacks == before.stacks and space.scene() == before.scene()
@@ -66,7 +66,7 @@ test "canceling with no drag does nothing, and canceled blocks can be thrown awa
   space.drag_to(at(300, 0))
   space.cancel_drag()
   space.cancel_drag()
-  expect space.remove(2) == [step(2, 40), step(3, 40)] and outlines(space) == ["1"]
+  expect space.remove(2) == [step(2), step(3)] and outlines(space) == ["1"]
   expect space.drop() fails problem and "{problem}" == "nothing is being dragged"
 }
 

@@ -1,7 +1,7 @@
 import snap_blocks { Displaced, Options, Workspace }
 import ./kit {
-  after_drop, at, corner_of, forever, grab, move, number, outlines, plus, say, truth, repeat, start,
-  step, stop, workspace_of,
+  after_drop, at, corner_of, corners, forever, grab, move, number, outlines, plus, say, truth,
+  repeat, start, step, stop, workspace_of,
 }
 
 test "a stack joins the end of another, and displaces nothing" {
@@ -106,5 +106,5 @@ test "a drop moves neither the stack that it joins nor any other, and keeps the 
   space.drag_to(at(305, 545))
   space.drop()
   expect outlines(space) == ["1", "2", "4", "3 9"]
-  expect space.stacks.map(stack => stack.at) == [at(0, 0), at(1000, 0), at(-700, 200), at(300, 500)]
+  expect corners(space) == [at(0, 0), at(1000, 0), at(-700, 200), at(300, 500)]
 }

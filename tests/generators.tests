@@ -13,7 +13,7 @@ pub const block_count = 20
 fn random_block(id: BlockId, edit rng: random.Rng) -> Block {
   kinds = [
     start(id),
-    step(id),
+    step(id, 60),
     stop(id),
     move(id),
     say(id),

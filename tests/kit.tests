@@ -17,7 +17,7 @@ pub fn make(id: BlockId, take form: Form, take parts: List<Part>) -> Block {
 
 pub fn start(id: BlockId) -> Block { make(id, :hat, [label(80)]) }
 
-pub fn step(id: BlockId, width: Length = 60) -> Block { make(id, :command, [label(width)]) }
+pub fn step(id: BlockId, width: Length = 40) -> Block { make(id, :command, [label(width)]) }
 
 pub fn stop(id: BlockId) -> Block { make(id, :cap, [label(40)]) }
 
@@ -25,7 +25,9 @@ pub fn move(id: BlockId) -> Block { make(id, :command, [label(40), socket("numbe
 
 pub fn say(id: BlockId) -> Block { make(id, :command, [label(40), :socket(:any_type)]) }
 
-pub fn repeat(id: BlockId) -> Block { make(id, :command, [label(60), :mouth]) }
+pub fn repeat(id: BlockId, width: Length = 60) -> Block {
+  make(id, :command, [label(width), :mouth])
+}
 
 pub fn forever(id: BlockId) -> Block { make(id, :cap, [label(60), :mouth]) }
 
@@ -65,6 +67,8 @@ pub fn outline(blocks: [Block]) -> Text {
 
 // Outlines every stack, from back to front.
 pub fn outlines(space: Workspace) -> List<Text> { space.stacks.map(stack => outline(stack.blocks)) }
+
+pub fn corners(space: Workspace) -> List<Point> { space.stacks.map(stack => stack.at) }
 
 pub fn at(x: Int, y: Int) -> Point { Point { x, y } }
 

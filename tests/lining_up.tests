@@ -6,8 +6,8 @@ import snap_blocks {
 }
 import ./generators { piled_scripts }
 import ./kit {
-  at, choice, corner_of, grab, label, make, move, number, outlines, plus, repeat, socket, split_off,
-  step, workspace_of,
+  at, choice, corner_of, corners, grab, label, make, move, number, outlines, plus, repeat, socket,
+  split_off, step, workspace_of,
 }
 import ./model { model_of }
 
@@ -65,13 +65,13 @@ test "lining up a loop's top inserts it, whichever way it came" {
 }
 
 test "either mouth of a choice can wrap, and the blocks land as if its point hadn't moved" {
-  script: List<Block> = [move(1).holding(1, [pluses(4, 10, 16)]), step(2, 40)]
+  script: List<Block> = [move(1).holding(1, [pluses(4, 10, 16)]), step(2)]
   var space = dragging(choice(9, [], []), [(script, at(0, 0))])
   expect preview_from_afar(edit space, at(-16, -28)) == :around(1, 1)
   expect preview_from_afar(edit space, at(-3, -28)) == :around(2, 3)
 
   space.drop()
-  expect space.stacks.map(stack => stack.at) == [at(0, 0)] and corner_of(space, 9).x == 0
+  expect corners(space) == [at(0, 0)] and corner_of(space, 9).x == 0
 }
 
 test "a value can replace an expression that starts with a socket, or just its operand" {
@@ -84,7 +84,7 @@ test "a value can replace an expression that starts with a socket, or just its o
 }
 
 test "a step that fits exactly between two stacks can join either" {
-  var space = dragging(step(9, 40), [([step(1, 40)], at(0, 0)), ([step(2, 40)], at(0, 80))])
+  var space = dragging(step(9), [([step(1)], at(0, 0)), ([step(2)], at(0, 80))])
   expect preview_from_afar(edit space, at(0, 40)) == :above(2)
   expect preview_from_afar(edit space, at(13, 40)) == :below(1)
 
@@ -94,14 +94,14 @@ test "a step that fits exactly between two stacks can join either" {
 
 test "a point moves if it's just the margin from another, and not if it's any farther" {
   (x, on_left, on_right) = each((6, 2, 1), (7, 1, 2))
-  var space = dragging(step(9, 40), [([step(1, 40)], at(0, 0)), ([step(2, 40)], at(x, 0))])
+  var space = dragging(step(9), [([step(1)], at(0, 0)), ([step(2)], at(x, 0))])
   expect preview_from_afar(edit space, at(0, 40)) == :below(on_left)
   expect preview_from_afar(edit space, at(13, 40)) == :below(on_right)
 }
 
 // Steps 1 to `count` are added in that order at the origin, and step 9 is being dragged.
 fn over_a_pile(count: Size, options: Options = Options {}) -> Workspace {
-  dragging(step(9, 40), List.filled_by(count, i => ([step(i + 1, 40)], at(0, 0))), options)
+  dragging(step(9), List.filled_by(count, i => ([step(i + 1)], at(0, 0))), options)
 }
 
 test "the front stacks get their points first, until there's no room within the reach" {
@@ -124,14 +124,14 @@ test "with no margin, points are one unit apart" {
 }
 
 test "a stack that grows may cover another, which stays where it is and can still be joined" {
-  var space = workspace_of([[step(1, 40)], [step(6, 40), step(7, 40), step(8, 40)]])
-  space.add([step(2, 40)], at(0, 80))
+  var space = workspace_of([[step(1)], [step(6), step(7), step(8)]])
+  space.add([step(2)], at(0, 80))
   grab(edit space, 6)
   space.drag_to(at(0, 40))
   expect space.drop() == Dropped { connection: :below(1), displaced: none }
   expect corner_of(space, 2) == at(0, 80) and space.scene().block_at(at(5, 85)) == 7
 
-  space.add([step(9, 40)], far_away)
+  space.add([step(9)], far_away)
   grab(edit space, 9)
   expect preview_from_afar(edit space, at(0, 120)) == :below(7)
   expect preview_from_afar(edit space, at(13, 120)) == :below(2)

@@ -24,7 +24,7 @@ test "the marker shows where the held blocks would land, and the others make roo
 }
 
 test "a marker that wraps is stretched around the stack" {
-  var space = workspace_of([[step(1), step(2)], [repeat(9)]])
+  var space = workspace_of([[step(1, 60), step(2, 60)], [repeat(9)]])
   grab(edit space, 9)
   space.drag_to(at(-12, -44))
   expect space.scene().marker?.bounds == Rect { x: -16, y: -40, width: 92, height: 136 }

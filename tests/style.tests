@@ -33,7 +33,7 @@ test "a scene is laid out in the caller's style" {
 }
 
 test "blocks are lifted, previewed and bumped in the caller's style" {
-  var space = workspace_of([[step(1), step(2)], [step(8), stop(9)]], roomy)
+  var space = workspace_of([[step(1, 60), step(2, 60)], [step(8, 60), stop(9)]], roomy)
   space.start_drag(9, at(1000, 200))
 
   space.drag_to(at(0, 40))

@@ -1,15 +1,9 @@
 // Taking out one block, and closing the gap.
 
-import snap_blocks { Block, BlockId, Bumped, Point, TakenOut, Workspace }
+import snap_blocks { Block, BlockId, Bumped, TakenOut, Workspace }
 import ./kit {
-  at, choice, corner_of, forever, grab, label, make, move, number, outline, outlines, plus, rect,
-  socket, start, stop, truth, if_else, variable, workspace_of,
-}
-
-fn step(id: BlockId) -> Block { make(id, :command, [label(40)]) }
-
-fn loop_around(id: BlockId, inside: [Block]) -> Block {
-  make(id, :command, [label(40), :mouth]).holding(1, inside)
+  at, choice, corner_of, corners, forever, grab, if_else, make, move, number, outline, outlines,
+  plus, rect, repeat, socket, start, step, stop, truth, variable, workspace_of,
 }
 
 // Move 1, whose default is number 2.
@@ -22,8 +16,6 @@ fn sum(id: BlockId, left: Block, right: Block) -> Block {
 fn alone(block: Block) -> TakenOut { TakenOut { block, bumped: [] } }
 
 fn bumped_to(block: BlockId, x: Int, y: Int) -> Bumped { Bumped { block, at: at(x, y) } }
-
-fn corners(space: Workspace) -> List<Point> { space.stacks.map(stack => stack.at) }
 
 test "the blocks below a step move up, and its id becomes free" {
   var space = workspace_of([[step(1), step(2), step(3)]])
@@ -48,8 +40,9 @@ test "a command goes with its values and defaults, whose ids become free" {
 }
 
 test "the commands in a loop take its place" {
-  var space = workspace_of([[loop_around(1, [loop_around(2, [step(3), step(4)]), step(5)])]])
-  expect space.take_out(2) == alone(loop_around(2, []))
+  inner = repeat(2).holding(1, [step(3), step(4)])
+  var space = workspace_of([[repeat(1, 40).holding(1, [inner, step(5)])]])
+  expect space.take_out(2) == alone(repeat(2))
   expect outlines(space) == ["1(3 4 5)"] and space.scene().block(1)?.bounds == rect(0, 0, 72, 176)
   expect [3, 4, 5].map(id => corner_of(space, id)) == [at(16, 40), at(16, 80), at(16, 120)]
 
@@ -119,7 +112,7 @@ test "the blocks below are bumped last if the commands that take the place end i
 }
 
 test "blocks that are bumped don't go in a cap's empty mouth" {
-  var space = workspace_of([[loop_around(1, [forever(2)]), step(3)]])
+  var space = workspace_of([[repeat(1).holding(1, [forever(2)]), step(3)]])
   expect space.take_out(1).bumped == [bumped_to(3, 0, 136)] and outlines(space) == ["2()", "3"]
 }
 

@@ -1,6 +1,7 @@
 import snap_blocks { Extent, Problem }
 import ./kit {
-  at, grab, if_else, move, number, outline, outlines, plus, repeat, start, step, stop, workspace_of,
+  at, corners, grab, if_else, move, number, outline, outlines, plus, repeat, start, step, stop,
+  workspace_of,
 }
 import ./model { model_of }
 
@@ -32,7 +33,7 @@ test "a block is removed with everything inside and below it, and can be added a
 
 test "the block at a point is the frontmost and innermost" {
   var space = workspace_of([[move(1).holding(1, [number(2)]), repeat(3)]])
-  space.add([step(4)], at(-70, 0))
+  space.add([step(4, 60)], at(-70, 0))
 
   scene = space.scene()
   expect scene.block_at(at(5, 20)) == 4 and scene.block_at(at(6, 20)) == 1
@@ -42,7 +43,7 @@ test "the block at a point is the frontmost and innermost" {
 }
 
 test "a block's left and top edges are part of it, and its right and bottom edges aren't" {
-  scene = workspace_of([[step(1)]]).scene()
+  scene = workspace_of([[step(1, 60)]]).scene()
   for inside in [at(0, 0), at(75, 39)] { expect scene.block_at(inside) == 1 }
   for outside in [at(-1, 0), at(0, -1), at(76, 39), at(75, 40)] {
     expect scene.block_at(outside) is none
@@ -81,7 +82,7 @@ test "changing a label changes nothing else, wherever it is" (text: Text, extent
   }
 
   expect model_of(space.stacks) == model
-  expect space.stacks.map(stack => stack.at) == [at(0, 0), at(1000, 0), at(2000, 0)]
+  expect corners(space) == [at(0, 0), at(1000, 0), at(2000, 0)]
 }
 
 test "a problem says what went wrong" {
