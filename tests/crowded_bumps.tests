@@ -1,7 +1,7 @@
 // A bump says whether it was crowded, which is when no slide within the bump range was clear.
 
 import snap_blocks { Block, Bumped, Displaced, Length, Options }
-import ./kit { at, choice, grab, make, move, number, socket, step, workspace_of }
+import ./kit { at, choice, dragging, make, move, number, socket, step, workspace_of }
 
 fn steps(count: Size, width: Length) -> List<Block> {
   List.filled_by(count, i => step(10 + i, width))
@@ -9,8 +9,8 @@ fn steps(count: Size, width: Length) -> List<Block> {
 
 test "the marker and the drop say whether a bump is crowded" {
   (width, corner, is_crowded) = each((494, at(70, 24), true), (40, at(114, 8), false))
-  var space = workspace_of([[move(1).holding(1, [number(2)])] + steps(10, width), [number(9)]])
-  grab(edit space, 9)
+  script = [move(1).holding(1, [number(2)])] + steps(10, width)
+  var space = dragging([number(9)], [(script, at(0, 0))])
   space.drag_to(at(54, 8))
 
   expected = Displaced { block: 2, fate: :bumped(corner), is_crowded }
@@ -26,8 +26,8 @@ test "taking out says whether a leftover is crowded" {
 
 test "a bump is crowded only if the range is too short for the nearest clear place" {
   (bump_range, corner, is_crowded) = each((48, at(54, 56), false), (47, at(70, 24), true))
-  var space = workspace_of([[move(1).holding(1, [number(2)])], [number(9)]], Options { bump_range })
-  grab(edit space, 9)
+  script: List<Block> = [move(1).holding(1, [number(2)])]
+  var space = dragging([number(9)], [(script, at(0, 0))], Options { bump_range })
   space.drag_to(at(54, 8))
   expect space.drop().displaced == Displaced { block: 2, fate: :bumped(corner), is_crowded }
 }

@@ -1,7 +1,7 @@
-import snap_blocks { Displaced, Options, Workspace }
+import snap_blocks { Block, Displaced, Options, Point }
 import ./kit {
-  after_drop, at, corner_of, corners, forever, grab, move, number, outlines, plus, say, truth,
-  repeat, start, step, stop, workspace_of,
+  after_drop, at, corner_of, corners, dragging, forever, grab, move, number, outlines, plus, say,
+  truth, repeat, start, step, stop, workspace_of,
 }
 
 test "a stack joins the end of another, and displaces nothing" {
@@ -67,22 +67,20 @@ test "a cap with an empty mouth takes in what was below it" {
 }
 
 test "a bumped block keeps clear of other stacks too" {
-  var space = workspace_of([[start(1), step(2)], [stop(9)]])
-  space.add([step(3)], at(0, 110))
-  grab(edit space, 9)
+  var space = dragging([stop(9)], [([start(1), step(2)], at(0, 0)), ([step(3)], at(0, 110))])
   space.drag_to(at(0, 40))
   expect space.drop().displaced == Displaced { block: 2, fate: :bumped(at(112, 40)) }
   expect outlines(space) == ["3", "1 9", "2"]
 }
 
 test "all of a bumped stack keeps the caller's gap, even from a stack at the back" {
-  var space = Workspace(Options { bump_gap: 5 })
-  space.add([step(4)], at(0, 169))  // Block 3 would end 4 units above this, if it slid downward.
-  space.add([step(5)], at(1000, 0))
-  space.add([start(1), step(2), step(3)], at(0, 0))
-  space.add([stop(9)], at(2000, 0))
+  stacks: List<(List<Block>, Point)> = [
+    ([step(4)], at(0, 169)),  // Block 3 would end 4 units above this, if it slid downward.
+    ([step(5)], at(1000, 0)),
+    ([start(1), step(2), step(3)], at(0, 0)),
+  ]
 
-  grab(edit space, 9)
+  var space = dragging([stop(9)], stacks, Options { bump_gap: 5 })
   space.drag_to(at(0, 40))
   expect space.drop().displaced == Displaced { block: 2, fate: :bumped(at(101, 40)) }
 }

@@ -1,8 +1,8 @@
-// The blocks that the tests play with.
+// The blocks that the tests play with, and the ways to set up a workspace or a drag.
 
 import snap_blocks {
-  Block, BlockId, Displaced, Extent, Form, Length, Options, Part, Point, Rect, Scene, Shape,
-  Workspace,
+  Block, BlockId, Connection, Displaced, Extent, Form, Length, Options, Part, Point, Rect, Scene,
+  Shape, Workspace,
 }
 
 pub fn label(width: Length, height: u8 = 16) -> Part {
@@ -98,10 +98,38 @@ pub fn split_off(space: Workspace, id: BlockId) -> (Workspace, Scene) {
 // Lifts a block by its top left corner, so that the corner goes wherever the pointer does.
 pub fn grab(edit space: Workspace, id: BlockId) { space.start_drag(id, corner_of(space, id)) }
 
+// Nothing is in reach of this point.
+pub const far_away = Point { x: -5000, y: -5000 }
+
+// Returns a workspace with these stacks at these corners, on which `held` is being dragged from far
+// away. Its corner goes wherever the pointer does.
+pub fn dragging(
+  held: [Block],
+  stacks: [(List<Block>, Point)],
+  options: Options = Options {},
+) -> Workspace {
+  var space = Workspace(options)
+  for (blocks, corner) in stacks { space.add(blocks, corner) }
+  space.add(held, far_away)
+  grab(edit space, held[0].id)
+  space
+}
+
+// Returns what's previewed at `corner`, whatever was previewed before.
+pub fn preview_from_afar(edit space: Workspace, corner: Point) -> Connection? {
+  space.drag_to(far_away)
+  space.drag_to(corner)
+}
+
+// Returns what's previewed when `held` is brought to `corner`, with `resting` at the origin.
+pub fn preview(resting: [Block], held: [Block], corner: Point) -> Connection? {
+  var space = dragging(held, [(resting, at(0, 0))])
+  space.drag_to(corner)
+}
+
 // Drops `held` at `corner`, with `resting` at the origin.
 pub fn after_drop(resting: [Block], held: [Block], corner: Point) -> (Workspace, Displaced?) {
-  var space = workspace_of([copy resting, copy held])
-  grab(edit space, held[0].id)
+  var space = dragging(held, [(resting, at(0, 0))])
   space.drag_to(corner)
   displaced = space.drop().displaced
   (space, displaced)

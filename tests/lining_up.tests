@@ -6,30 +6,10 @@ import snap_blocks {
 }
 import ./generators { piled_scripts }
 import ./kit {
-  at, choice, corner_of, corners, grab, label, make, move, number, outlines, plus, repeat, socket,
-  split_off, step, workspace_of,
+  at, choice, corner_of, corners, dragging, far_away, grab, label, make, move, number, outlines,
+  plus, preview_from_afar, repeat, socket, split_off, step, workspace_of,
 }
 import ./model { model_of }
-
-const far_away = Point { x: -5000, y: -5000 }
-
-// Returns a workspace with these stacks at these corners, on which `held` is being dragged.
-fn dragging(
-  held: Block,
-  stacks: [(List<Block>, Point)],
-  options: Options = Options {},
-) -> Workspace {
-  var space = workspace_of([], options)
-  for (blocks, corner) in stacks { space.add(blocks, corner) }
-  space.add([held], far_away)
-  grab(edit space, held.id)
-  space
-}
-
-fn preview_from_afar(edit space: Workspace, corner: Point) -> Connection? {
-  space.drag_to(far_away)
-  space.drag_to(corner)
-}
 
 // Each plus is in the first socket of the one before, and the last holds a number.
 fn pluses(count: Int, id: BlockId, label_height: u8) -> Block {
@@ -45,7 +25,7 @@ fn until_over_a_loop(plus_count: Int, label_height: u8) -> Workspace {
   inner = make(2, :command, [word, :mouth]).holding(1, [make(3, :command, [word])])
   until = make(9, :command, [word, socket("number"), :mouth])
     .holding(1, [pluses(plus_count, 10, label_height)])
-  dragging(until, [([make(1, :command, [word]), inner], at(0, 0))])
+  dragging([until], [([make(1, :command, [word]), inner], at(0, 0))])
 }
 
 test "a loop with a tall condition can go above another loop, or around that one's step" {
@@ -66,7 +46,7 @@ test "lining up a loop's top inserts it, whichever way it came" {
 
 test "either mouth of a choice can wrap, and the blocks land as if its point hadn't moved" {
   script: List<Block> = [move(1).holding(1, [pluses(4, 10, 16)]), step(2)]
-  var space = dragging(choice(9, [], []), [(script, at(0, 0))])
+  var space = dragging([choice(9, [], [])], [(script, at(0, 0))])
   expect preview_from_afar(edit space, at(-16, -28)) == :around(1, 1)
   expect preview_from_afar(edit space, at(-3, -28)) == :around(2, 3)
 
@@ -76,7 +56,7 @@ test "either mouth of a choice can wrap, and the blocks land as if its point had
 
 test "a value can replace an expression that starts with a socket, or just its operand" {
   script: List<Block> = [move(1).holding(1, [plus(3).holding(0, [number(2)])])]
-  var space = dragging(number(9), [(script, at(0, 0))], Options { style: Style { padding_x: 0 } })
+  var space = dragging([number(9)], [(script, at(0, 0))], Options { style: Style { padding_x: 0 } })
   expect preview_from_afar(edit space, at(59, 8)) == :inside(3, 0)
   expect preview_from_afar(edit space, at(46, 8)) == :inside(1, 1)
   expect space.drop().displaced
@@ -84,7 +64,7 @@ test "a value can replace an expression that starts with a socket, or just its o
 }
 
 test "a step that fits exactly between two stacks can join either" {
-  var space = dragging(step(9), [([step(1)], at(0, 0)), ([step(2)], at(0, 80))])
+  var space = dragging([step(9)], [([step(1)], at(0, 0)), ([step(2)], at(0, 80))])
   expect preview_from_afar(edit space, at(0, 40)) == :above(2)
   expect preview_from_afar(edit space, at(13, 40)) == :below(1)
 
@@ -94,14 +74,14 @@ test "a step that fits exactly between two stacks can join either" {
 
 test "a point moves if it's just the margin from another, and not if it's any farther" {
   (x, on_left, on_right) = each((6, 2, 1), (7, 1, 2))
-  var space = dragging(step(9), [([step(1)], at(0, 0)), ([step(2)], at(x, 0))])
+  var space = dragging([step(9)], [([step(1)], at(0, 0)), ([step(2)], at(x, 0))])
   expect preview_from_afar(edit space, at(0, 40)) == :below(on_left)
   expect preview_from_afar(edit space, at(13, 40)) == :below(on_right)
 }
 
 // Steps 1 to `count` are added in that order at the origin, and step 9 is being dragged.
 fn over_a_pile(count: Size, options: Options = Options {}) -> Workspace {
-  dragging(step(9), List.filled_by(count, i => ([step(i + 1)], at(0, 0))), options)
+  dragging([step(9)], List.filled_by(count, i => ([step(i + 1)], at(0, 0))), options)
 }
 
 test "the front stacks get their points first, until there's no room within the reach" {
@@ -124,9 +104,7 @@ test "with no margin, points are one unit apart" {
 }
 
 test "a stack that grows may cover another, which stays where it is and can still be joined" {
-  var space = workspace_of([[step(1)], [step(6), step(7), step(8)]])
-  space.add([step(2)], at(0, 80))
-  grab(edit space, 6)
+  var space = dragging([step(6), step(7), step(8)], [([step(1)], at(0, 0)), ([step(2)], at(0, 80))])
   space.drag_to(at(0, 40))
   expect space.drop() == Dropped { connection: :below(1), displaced: none }
   expect corner_of(space, 2) == at(0, 80) and space.scene().block_at(at(5, 85)) == 7
@@ -148,7 +126,7 @@ test "a block that has moved away can line up with another connection where it b
 }
 
 test "a block's own mouth wins a tie with wrapping that block" {
-  var space = dragging(repeat(9), [([repeat(1)], at(0, 0))], Options { reach: 50 })
+  var space = dragging([repeat(9)], [([repeat(1)], at(0, 0))], Options { reach: 50 })
   expect preview_from_afar(edit space, at(0, 5)) == :around(1, 1)
   expect preview_from_afar(edit space, at(0, 6)) == :inside(1, 1)
 }

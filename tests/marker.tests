@@ -1,9 +1,8 @@
 import snap_blocks { Displaced, Marker, Rect }
-import ./kit { at, corner_of, grab, move, number, repeat, start, step, workspace_of }
+import ./kit { at, corner_of, dragging, move, number, repeat, start, step }
 
 test "the marker shows where the held blocks would land, and the others make room" {
-  var space = workspace_of([[start(1), step(2)], [step(8), move(9)]])
-  grab(edit space, 8)
+  var space = dragging([step(8), move(9)], [([start(1), step(2)], at(0, 0))])
   expect space.scene().marker is none
 
   space.drag_to(at(9, 45))
@@ -24,15 +23,13 @@ test "the marker shows where the held blocks would land, and the others make roo
 }
 
 test "a marker that wraps is stretched around the stack" {
-  var space = workspace_of([[step(1, 60), step(2, 60)], [repeat(9)]])
-  grab(edit space, 9)
+  var space = dragging([repeat(9)], [([step(1, 60), step(2, 60)], at(0, 0))])
   space.drag_to(at(-12, -44))
   expect space.scene().marker?.bounds == Rect { x: -16, y: -40, width: 92, height: 136 }
 }
 
 test "the marker says where a block would be bumped to" {
-  var space = workspace_of([[move(1).holding(1, [number(2)])], [number(9)]])
-  grab(edit space, 9)
+  var space = dragging([number(9)], [([move(1).holding(1, [number(2)])], at(0, 0))])
   space.drag_to(at(54, 8))
 
   marker = space.scene().marker else panic("a socket is in reach")

@@ -2,10 +2,8 @@
 // needs no model, since it compares the package with itself.
 
 import random
-import snap_blocks { Block, BlockId, Extent, Options, Point, Workspace }
-import ./kit { at, grab, make, workspace_of }
-
-const far_away = Point { x: -5000, y: -5000 }
+import snap_blocks { Block, BlockId, Extent, Options, Workspace }
+import ./kit { at, far_away, grab, make, workspace_of }
 
 // Makes a block with a label of any height, and perhaps more blocks in its socket and its mouth.
 fn grow(

@@ -1,14 +1,7 @@
-import snap_blocks { Block, Connection, Extent, Point }
+import snap_blocks { Extent }
 import ./kit {
-  at, grab, if_else, label, make, move, number, outlines, plus, repeat, start, step, stop, truth,
-  workspace_of,
-}
-
-// Returns what's previewed when `held` is brought to `corner`, with `resting` at the origin.
-fn preview(resting: [Block], held: [Block], corner: Point) -> Connection? {
-  var space = workspace_of([copy resting, copy held])
-  grab(edit space, held[0].id)
-  space.drag_to(corner)
+  at, dragging, grab, if_else, label, make, move, number, outlines, plus, preview, repeat, start,
+  step, stop, truth, workspace_of,
 }
 
 test "commands snap below a block, above a stack and into a mouth" {
@@ -40,8 +33,7 @@ test "a value passes over a socket of the wrong type for one that fits" {
 }
 
 test "a type only matches by its exact name" {
-  var space = workspace_of([[move(1)], [make(9, :value("Number"), [label(20)])]])
-  grab(edit space, 9)
+  var space = dragging([make(9, :value("Number"), [label(20)])], [([move(1)], at(0, 0))])
   expect space.drag_to(at(54, 8)) is none
   expect space.drop().connection is none
   expect outlines(space) == ["1()", "9"] and space.stacks[1].at == at(54, 8)
@@ -54,8 +46,7 @@ test "held blocks can't snap to themselves" {
 }
 
 test "a shaking hand between two connections doesn't change the preview" {
-  var space = workspace_of([[step(1), step(2)], [step(9)]])
-  grab(edit space, 9)
+  var space = dragging([step(9)], [([step(1), step(2)], at(0, 0))])
   for y in [55, 61, 59, 63, 57] { expect space.drag_to(at(0, y)) == :below(1) }
   for y in [64, 59, 61, 57, 63] { expect space.drag_to(at(0, y)) == :below(2) }
   expect space.drag_to(at(0, 56)) == :below(1)
@@ -90,8 +81,6 @@ test "once a tall value has left its socket, it lines up with the sockets where 
 }
 
 test "of two connections in the same place, the one in front is chosen" {
-  var space = workspace_of([[step(1)], [step(9)]])
-  space.add([step(2)], at(0, 0))
-  grab(edit space, 9)
+  var space = dragging([step(9)], [([step(1)], at(0, 0)), ([step(2)], at(0, 0))])
   expect space.drag_to(at(0, 40)) == :below(2)
 }
