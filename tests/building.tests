@@ -1,3 +1,5 @@
+// Filling the sockets and mouths of a block, before it's on a workspace.
+
 import ./kit {
   if_else, label, make, move, number, outline, plus, repeat, say, start, step, stop, truth,
 }

@@ -3,7 +3,7 @@
 import random
 import snap_blocks { Bumped, Dropped, Options, Workspace }
 import ./generators { random_showing, scattered_scripts }
-import ./kit { at, choice, grab, outlines, step, workspace_of }
+import ./kit { at, choice, grab, move, number, outlines, repeat, start, step, workspace_of }
 import ./model { distance, model_of }
 
 // Returns a workspace on which an "else" branch, 3, has been bumped to just below a script, and
@@ -14,6 +14,16 @@ fn holding_a_leftover() -> Workspace {
 
   grab(edit space, 3)
   space
+}
+
+test "a click changes no connection, and moves nothing" {
+  var space = workspace_of([[start(1), repeat(2).holding(1, [move(3).holding(1, [number(4)])])]])
+  space.add([step(5)], at(0, 137))
+  before = space.stacks
+
+  grab(edit space, each(1..=5))
+  expect space.drop().displaced is none
+  expect space.stacks.size == 2 and before.all(stack => space.stacks.has(stack))
 }
 
 test "a click on a loose stack previews nothing, and leaves it where it's held" {

@@ -1,3 +1,5 @@
+// Lifting, moving and canceling, and the calls that are refused around a drag.
+
 import ./kit {
   at, corner_of, grab, move, number, outlines, repeat, start, step, stop, workspace_of,
 }

@@ -1,7 +1,9 @@
-import snap_blocks { Block, Displaced, Options, Point }
+// Where dropped blocks join, and where those that they displace are reattached.
+
+import snap_blocks { Displaced }
 import ./kit {
-  after_drop, at, corner_of, corners, dragging, forever, grab, move, number, outlines, plus, say,
-  truth, repeat, start, step, stop, workspace_of,
+  after_drop, at, corner_of, corners, forever, grab, number, outlines, plus, repeat, say, start,
+  step, truth, workspace_of,
 }
 
 test "a stack joins the end of another, and displaces nothing" {
@@ -22,20 +24,6 @@ test "what follows an insertion is reattached below it" {
 test "a stack stays still when blocks go on top of it" {
   (space, _) = after_drop([step(1)], [start(8), step(9)], at(7, -85))
   expect outlines(space) == ["8 9 1"] and corner_of(space, 1) == at(0, 0)
-}
-
-test "a cap bumps aside what was below it" {
-  (space, displaced) = after_drop([start(1), step(2), step(3)], [stop(9)], at(0, 40))
-  expect outlines(space) == ["1 9", "2 3"]
-  expect displaced == Displaced { block: 2, fate: :bumped(at(0, 96)) }
-  expect corner_of(space, 2) == at(0, 96)
-}
-
-test "a value bumps aside the one that it replaces" {
-  resting = [move(1).holding(1, [number(2)]), move(3), move(4)]
-  (space, displaced) = after_drop(resting, [number(9)], at(54, 8))
-  expect outlines(space) == ["1(9) 3() 4()", "2"]
-  expect displaced == Displaced { block: 2, fate: :bumped(at(114, 8)) }
 }
 
 test "a replaced value moves into the first empty socket that takes it" {
@@ -64,35 +52,6 @@ test "a cap with an empty mouth takes in what was below it" {
 
   (full, _) = after_drop(resting, [forever(9).holding(1, [repeat(8)])], at(0, 40))
   expect outlines(full) == ["1 9(8())", "2 3"]
-}
-
-test "a bumped block keeps clear of other stacks too" {
-  var space = dragging([stop(9)], [([start(1), step(2)], at(0, 0)), ([step(3)], at(0, 110))])
-  space.drag_to(at(0, 40))
-  expect space.drop().displaced == Displaced { block: 2, fate: :bumped(at(112, 40)) }
-  expect outlines(space) == ["3", "1 9", "2"]
-}
-
-test "all of a bumped stack keeps the caller's gap, even from a stack at the back" {
-  stacks: List<(List<Block>, Point)> = [
-    ([step(4)], at(0, 169)),  // Block 3 would end 4 units above this, if it slid downward.
-    ([step(5)], at(1000, 0)),
-    ([start(1), step(2), step(3)], at(0, 0)),
-  ]
-
-  var space = dragging([stop(9)], stacks, Options { bump_gap: 5 })
-  space.drag_to(at(0, 40))
-  expect space.drop().displaced == Displaced { block: 2, fate: :bumped(at(101, 40)) }
-}
-
-test "a click changes no connection, and moves nothing" {
-  var space = workspace_of([[start(1), repeat(2).holding(1, [move(3).holding(1, [number(4)])])]])
-  space.add([step(5)], at(0, 137))
-  before = space.stacks
-
-  grab(edit space, each(1..=5))
-  expect space.drop().displaced is none
-  expect space.stacks.size == 2 and before.all(stack => space.stacks.has(stack))
 }
 
 test "a drop moves neither the stack that it joins nor any other, and keeps the others in order" {

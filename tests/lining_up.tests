@@ -63,6 +63,11 @@ test "a value can replace an expression that starts with a socket, or just its o
     == Displaced { block: 3, fate: :bumped(at(94, 4)), is_crowded: false }
 }
 
+test "of two connections in the same place, the one in front is chosen" {
+  var space = dragging([step(9)], [([step(1)], at(0, 0)), ([step(2)], at(0, 0))])
+  expect space.drag_to(at(0, 40)) == :below(2)
+}
+
 test "a step that fits exactly between two stacks can join either" {
   var space = dragging([step(9)], [([step(1)], at(0, 0)), ([step(2)], at(0, 80))])
   expect preview_from_afar(edit space, at(0, 40)) == :above(2)

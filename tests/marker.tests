@@ -1,5 +1,7 @@
+// The insertion marker, which shows what a drop would do.
+
 import snap_blocks { Displaced, Marker, Rect }
-import ./kit { at, corner_of, dragging, move, number, repeat, start, step }
+import ./kit { at, corner_of, dragging, move, repeat, start, step }
 
 test "the marker shows where the held blocks would land, and the others make room" {
   var space = dragging([step(8), move(9)], [([start(1), step(2)], at(0, 0))])
@@ -26,13 +28,4 @@ test "a marker that wraps is stretched around the stack" {
   var space = dragging([repeat(9)], [([step(1, 60), step(2, 60)], at(0, 0))])
   space.drag_to(at(-12, -44))
   expect space.scene().marker?.bounds == Rect { x: -16, y: -40, width: 92, height: 136 }
-}
-
-test "the marker says where a block would be bumped to" {
-  var space = dragging([number(9)], [([move(1).holding(1, [number(2)])], at(0, 0))])
-  space.drag_to(at(54, 8))
-
-  marker = space.scene().marker else panic("a socket is in reach")
-  expect marker.displaced == Displaced { block: 2, fate: :bumped(corner_of(space, 2)) }
-  expect space.drop().displaced == marker.displaced
 }

@@ -1,3 +1,5 @@
+// Which connection is previewed as the held blocks move.
+
 import snap_blocks { Extent }
 import ./kit {
   at, dragging, grab, if_else, label, make, move, number, outlines, plus, preview, repeat, start,
@@ -78,9 +80,4 @@ test "once a tall value has left its socket, it lines up with the sockets where 
   // The blocks have closed up, so their sockets' middles are at 20, 60 and 100.
   (middle, holder) = each((20, 1), (88, 3))
   expect space.drag_to(at(54, middle - 84)) == :inside(holder, 1)
-}
-
-test "of two connections in the same place, the one in front is chosen" {
-  var space = dragging([step(9)], [([step(1)], at(0, 0)), ([step(2)], at(0, 0))])
-  expect space.drag_to(at(0, 40)) == :below(2)
 }

@@ -1,3 +1,5 @@
+// Scenes and drags use the caller's style.
+
 import snap_blocks { Displaced, Extent, Options, Style }
 import ./kit { at, make, move, rect, repeat, step, stop, workspace_of }
 

@@ -1,3 +1,5 @@
+// Adding and removing stacks, changing labels, and finding the block at a point.
+
 import snap_blocks { Extent, Problem }
 import ./kit {
   at, corners, grab, if_else, move, number, outline, outlines, plus, repeat, start, step, stop,

@@ -1,3 +1,5 @@
+// Dropping a block so that its mouth goes around others.
+
 import snap_blocks { Displaced }
 import ./kit {
   after_drop, at, corner_of, forever, if_else, label, make, outlines, repeat, start, step,

@@ -2,7 +2,7 @@
 // needs no model, since it compares the package with itself.
 
 import random
-import snap_blocks { Block, BlockId, Extent, Options, Workspace }
+import snap_blocks { Block, BlockId, Extent, Options }
 import ./kit { at, far_away, grab, make, workspace_of }
 
 // Makes a block with a label of any height, and perhaps more blocks in its socket and its mouth.
